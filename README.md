@@ -1,0 +1,3 @@
+# Every Ballot Paper Accounted For
+
+An HTTP service, on Postgres, that balances the ballot papers of polling booths.
