@@ -23,6 +23,7 @@ pub fn sign_in(request: http.SignInRequest, admin_token: keys.Key) -> auth.SignI
 }
 
 // ## Tables
+// Everyone who is signed in may read every site and booth.
 
 pub type Sites {}
 Sites is tables.Shared { name = "site" }
@@ -32,4 +33,20 @@ pub Sites is row_ids.Table {
   fn column() -> row_ids.Column { Sites.whole().ids_in("id") }
 }
 
+pub fn sites() -> sql.Rows<Sites> { Sites.rows().read_only() }
 pub fn sites_for_staff(_: Staff<Text>) -> sql.Writable<Sites, sql.Everyone> { Sites.rows() }
+
+pub type Booths {}
+
+Booths is tables.Shared {
+  name = "booth"
+  fixed = ["site_id", "elections"]
+}
+
+pub Booths is row_ids.Table {
+  Key = Int
+  fn column() -> row_ids.Column { Booths.whole().ids_in("id") }
+}
+
+pub fn booths() -> sql.Rows<Booths> { Booths.rows().read_only() }
+pub fn booths_for_staff(_: Staff<Text>) -> sql.Writable<Booths, sql.Everyone> { Booths.rows() }

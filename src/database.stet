@@ -11,5 +11,16 @@ pub Migrations is db.Schema {
     db.app_id("7c8b49d26ff81597"),
     idempotency_sql.create_table,
     db.step("create_site", "create table site (id bigserial primary key, name text not null)"),
+    db.step(
+      "create_booth",
+      """
+        create table booth (
+          id bigserial primary key,
+          site_id bigint not null references site,
+          name text not null,
+          elections text[] not null,
+          unique (site_id, name))
+        """,
+    ),
   ]
 }

@@ -1,7 +1,8 @@
 // Helpers for the tests that run the real server, beside an empty database.
+import json
 import keys { FakeKeys }
 import server/db { Schema }
-import server/scenarios { TestClient, as_user }
+import server/scenarios { Reply, TestClient, as_user }
 import server/test_db
 import ./database
 import ./main
@@ -19,4 +20,13 @@ pub fn admin() -> TestClient { with_token("admin", admin_token) }
 // The test database accepts any client, so its password is empty.
 pub fn fake_keys() -> FakeKeys {
   FakeKeys.with_keys([("DATABASE_URL", "".bytes), ("ADMIN_TOKEN", admin_token.bytes)])
+}
+
+pub fn add_site() -> Int {
+  admin().post("/sites", `{"name":"Escuela Juárez"}`).int_at("id")
+}
+
+pub fn post_booth(site_id: Int, name: Str, elections: List<Text>) -> Reply {
+  body = json.object().put("site_id", site_id).put("name", name).put("elections", elections)
+  admin().post("/booths", body.finish())
 }

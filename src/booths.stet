@@ -1,0 +1,56 @@
+// A booth stands at a site, and has one ballot box for each of its elections.
+import error
+import json { Json }
+import sql { Row }
+import server/db { Page, Tx }
+import server/http { Created, SignedIn, Staff }
+import server/row
+import server/row_ids { Id }
+import server/verbs { Verbs }
+import ./access { Booths }
+import ./papers { Election }
+import ./sites { Name, Paging }
+
+pub fn add_routes(edit router: http.Router<Text>) {
+  router.change("POST /booths", add_booth)
+  router.read("GET /booths", list_booths)
+  router.query("GET /booths/:booth_id", show_booth)
+}
+
+// These are far above what a real polling place has, and they bound the search for explanations.
+const max_booths_at_site = 100
+const max_elections = 20
+
+type Elections = List<Election>
+  where 1 <= it.size <= max_elections and Set.of(it).size == it.size,
+    "must be 1 to 20 different elections"
+
+data NewBooth is Json { site_id: Int, name: Name, elections: Elections }
+pub data Booth is Json, Row { id: Id<Booths>, site_id: Int, name: Text, elections: List<Election> }
+
+// Fails with 404 if there's no such booth.
+pub fn find(edit tx: Tx, id: Int) -> Booth { error.found(tx.find<Booth>(access.booths(), id)) }
+
+fn add_booth(staff: Staff<Text>, edit tx: Tx, new: NewBooth) -> Created<Booth> {
+  _ = sites.find(edit tx, new.site_id)
+  booths = access.booths_for_staff(staff)
+  count = row.required(tx.one<Int>("select count(*) from {booths} where site_id = {new.site_id}"))
+  if count >= max_booths_at_site { fail error.conflict("that site is full", code: "site_full") }
+
+  added = tx.execute_one<Booth>("""
+    insert into {booths} (site_id, name, elections)
+    values ({new.site_id}, {new.name}, {new.elections}::text[])
+    on conflict (site_id, name) do nothing returning *
+    """)
+  Created(added else fail error.conflict("that site has a booth of that name", code: "name_taken"))
+}
+
+data Filter is http.Query { site_id: Int? = none }
+
+fn list_booths(_: SignedIn<Text>, filter: Filter, paging: Paging) -> Page<Booth> {
+  var rows = access.booths()
+  if filter.site_id is some(site_id) { rows = rows.where("site_id = {site_id}") }
+  db.page<Booth>(rows, "id", paging.page())
+}
+
+fn show_booth(_: SignedIn<Text>, edit tx: Tx, booth_id: Int) -> Booth { find(edit tx, booth_id) }

@@ -1,0 +1,43 @@
+import keys { KeyChecks }
+import tasks
+import server/scenarios
+import ./scene { add_site, admin, post_booth, with_server }
+
+with scenarios
+with Keys, KeyChecks = scene.fake_keys()
+
+test "booths are listed by site, with their elections" {
+  with_server(() => {
+    (school, market) = (add_site(), add_site())
+    added = post_booth(school, "Básica", ["president", "senate"])
+    expect added.status() == 201 and added.json_at("elections") == `["president","senate"]`
+    expect post_booth(market, "Básica", ["president"]).status() == 201
+
+    expect admin().get("/booths/{added.int_at("id")}").body == added.body
+    expect admin().get("/booths?site_id={school}").json_at("items") == "[{added.body}]"
+    expect admin().get("/booths").int_at("items.size") == 2
+    expect admin().get("/booths/99").status() == 404
+  })
+}
+
+test "a booth needs a site, a name of its own and distinct elections" {
+  with_server(() => {
+    site = add_site()
+    expect post_booth(99, "Básica", ["senate"]).status() == 404
+    expect post_booth(site, "Básica", []).status() == 400
+    expect post_booth(site, "Básica", ["senate", "senate"]).status() == 400
+    expect post_booth(site, "Básica", ["Senate"]).status() == 400
+    expect post_booth(site, "Básica", List.filled_by(21, i => "e{i}")).status() == 400
+    expect post_booth(site, "Básica", List.filled_by(20, i => "e{i}")).status() == 201
+    expect post_booth(site, "Básica", ["senate"]).text_at("code") == "name_taken"
+  })
+}
+
+test "of two booths that are added at once, only one gets a site's last place" {
+  with_server(() => {
+    site = add_site()
+    for i in 1..max_booths_at_site { expect post_booth(site, "{i}", ["senate"]).status() == 201 }
+    statuses = tasks.map_index(2, i => post_booth(site, "Last {i}", ["senate"]).status())
+    expect statuses.sorted() == [201, 409]
+  })
+}
