@@ -1,8 +1,9 @@
 // Who is calling, and which rows they may reach. A statement can only take a table from here.
+import json { Json }
 import keys
-import sql
+import sql { Row }
 import server/auth
-import server/http { Staff }
+import server/http { SignedIn, Staff }
 import server/row_ids
 import server/tables
 
@@ -10,16 +11,28 @@ import server/tables
 
 // In order of rank, since the library knows a role by its number.
 pub type Role = observer | official | staff
+pub Role is Json
+pub Role is Row
 
+// A migration adds this account, which is staff.
 const admin_id: Str = "1"
 
-// The admin's token is a setting.
+data TokenOwner is Row { id: Int, role: Role }
+
+// The admin's token is a setting. Every other is stored, as its hash.
 pub fn sign_in(request: http.SignInRequest, admin_token: keys.Key) -> auth.SignIn<Text> {
   proof = auth.verify_key("ADMIN_TOKEN", request.bearer(), admin_token) catch e {
     return auth.key_unavailable(e)
   }
 
-  auth.by_proof_lookup(proof, _ => :found(copy admin_id, Int(Role.staff)))
+  if proof is not none {
+    return auth.by_proof_lookup(proof, _ => :found(copy admin_id, Int(Role.staff)))
+  }
+
+  auth.by_hash(request.bearer(), hash => {
+    owner = Accounts.whole().find_by_token<TokenOwner>("token_hash", hash) else return :unknown
+    :found("{owner.id}", Int(owner.role))
+  })
 }
 
 // ## Tables
@@ -50,3 +63,24 @@ pub Booths is row_ids.Table {
 
 pub fn booths() -> sql.Rows<Booths> { Booths.rows().read_only() }
 pub fn booths_for_staff(_: Staff<Text>) -> sql.Writable<Booths, sql.Everyone> { Booths.rows() }
+
+pub type Accounts {}
+
+Accounts is tables.Shared {
+  name = "account"
+  fixed = ["name", "role", "booth_id"]
+}
+
+pub Accounts is row_ids.Table {
+  Key = Int
+  fn column() -> row_ids.Column { Accounts.whole().ids_in("id") }
+}
+
+pub fn own_account(caller: SignedIn<Text>) -> sql.Rows<Accounts> {
+  id = caller.id.to_int() else panic("sign_in only gives out accounts' ids")
+  Accounts.rows().where("id = {id}").read_only()
+}
+
+pub fn accounts_for_staff(_: Staff<Text>) -> sql.Writable<Accounts, sql.Everyone> {
+  Accounts.rows()
+}

@@ -22,5 +22,19 @@ pub Migrations is db.Schema {
           unique (site_id, name))
         """,
     ),
+    db.step(
+      "create_account",
+      """
+        create table account (
+          id bigserial primary key,
+          name text not null,
+          role text not null check (role in ('observer', 'official', 'staff')),
+          booth_id bigint references booth,
+          token_hash bytea unique,
+          unique (booth_id, id),
+          constraint only_officials_have_booths check ((role = 'official') = (booth_id is not null)));
+        insert into account (name, role) values ('admin', 'staff')
+        """,
+    ),
   ]
 }

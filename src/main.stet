@@ -9,6 +9,7 @@ import server/config
 import server/db { Db, Tx }
 import server/http
 import ./access { Role }
+import ./accounts
 import ./booths
 import ./database
 import ./sites
@@ -16,6 +17,7 @@ import ./sites
 fn add_routes(edit router: http.Router<Text>) {
   sites.add_routes(edit router)
   booths.add_routes(edit router)
+  accounts.add_routes(edit router)
   router.health("/healthz", () => true)
 }
 

@@ -30,3 +30,22 @@ pub fn post_booth(site_id: Int, name: Str, elections: List<Text>) -> Reply {
   body = json.object().put("site_id", site_id).put("name", name).put("elections", elections)
   admin().post("/booths", body.finish())
 }
+
+// Returns the id of a new booth that has the elections "president" and "senate".
+pub fn add_booth(site_id: Int, name: Str = "Básica") -> Int {
+  post_booth(site_id, name, ["president", "senate"]).int_at("id")
+}
+
+fn add_account(name: Str, body: Str) -> TestClient {
+  id = admin().post("/accounts", body).int_at("id")
+  with_token(name, admin().post("/accounts/{id}/token", "").text_at("token"))
+}
+
+pub fn add_official(name: Str, booth_id: Int) -> TestClient {
+  body = json.object().put("name", name).put("role", "official").put("booth_id", booth_id)
+  add_account(name, body.finish())
+}
+
+pub fn add_observer(name: Str) -> TestClient {
+  add_account(name, json.object().put("name", name).put("role", "observer").finish())
+}
