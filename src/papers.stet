@@ -1,4 +1,6 @@
-// Ballot papers, and the elections that they're for.
+// The totals of one election's papers at one booth, and the two balances that they have to meet.
+import json { Json }
+import sql { Row }
 
 const election_letters = ascii_set("abcdefghijklmnopqrstuvwxyz0123456789_")
 
@@ -6,3 +8,42 @@ const election_letters = ascii_set("abcdefghijklmnopqrstuvwxyz0123456789_")
 pub type Election = Text
   where 1 <= it.size <= 40 and it.skip(0, election_letters) == it.size,
     "must be 1 to 40 of a-z, 0-9 and _"
+
+// A real booth gets a few thousand papers at most.
+pub type Count = Int where 0 <= it <= 999_999
+
+// `canceled` is the papers that nobody took to a box, whether they were unused or spoiled.
+pub data Totals { received: Count, handed_out: Count, canceled: Count, found: Count }
+pub Totals is Json
+pub Totals is Row
+
+// The spec's rule, for claims. Keep it apart from the code below, which it checks.
+pub spec fn adds_up(totals: Totals) -> Bool {
+  totals.received == totals.handed_out + totals.canceled and totals.handed_out == totals.found
+}
+
+// Each gap is negative if papers are missing, and positive if there are too many.
+pub fn Totals.stock_gap(self) -> Int { @handed_out + @canceled - @received }
+pub fn Totals.box_gap(self) -> Int { @found - @handed_out }
+
+pub fn Totals.is_balanced(self) -> Bool {
+  claim result == adds_up(self)
+
+  // No paper has left the booth, and none has been brought in.
+  claim if result { @canceled + @found == @received }
+
+  @stock_gap() == 0 and @box_gap() == 0
+}
+
+// What officials enter for one election. Its box `is_sorted` once they've taken out the papers of
+// other elections. Until then, `found` is just how many papers were in it.
+pub data Tally { election: Election, totals: Totals, is_sorted: Bool }
+pub Tally is Json
+pub Tally is Row
+
+// Whether a booth's tallies balance, each by itself.
+pub fn all_balance(tallies: [Tally]) -> Bool {
+  claim result == every tally in tallies { adds_up(tally.totals) }
+
+  tallies.all(tally => tally.totals.is_balanced())
+}
