@@ -1,11 +1,14 @@
 // Who is calling, and which rows they may reach. A statement can only take a table from here.
+import error
 import json { Json }
 import keys
 import sql { Row }
 import server/auth
+import server/db { Tx }
 import server/http { SignedIn, Staff }
 import server/row_ids
 import server/tables
+import server/verbs
 
 // ## Callers
 
@@ -35,8 +38,22 @@ pub fn sign_in(request: http.SignInRequest, admin_token: keys.Key) -> auth.SignI
   })
 }
 
+// An official of the booth that the path names. Staff aren't officials.
+pub check Official { pub readonly id: Int, pub readonly booth_id: Int }
+
+data AtBooth { booth_id: Int }
+
+pub Official is verbs.Caller<Text> {
+  checks = ["official of the booth"]
+  fn admit(take by: SignedIn<Text>, given: AtBooth, edit tx: Tx) -> Official {
+    id = tx.one<Int>("select id from {own_account(by)} where booth_id = {given.booth_id}")
+      else fail error.forbidden("only this booth's officials may do that")
+    Official { id, booth_id: given.booth_id }
+  }
+}
+
 // ## Tables
-// Everyone who is signed in may read every site and booth.
+// Everyone who is signed in may read every site, booth and revision.
 
 pub type Sites {}
 Sites is tables.Shared { name = "site" }
@@ -83,4 +100,27 @@ pub fn own_account(caller: SignedIn<Text>) -> sql.Rows<Accounts> {
 
 pub fn accounts_for_staff(_: Staff<Text>) -> sql.Writable<Accounts, sql.Everyone> {
   Accounts.rows()
+}
+
+pub data AccountName is Row { id: Int, name: Text }
+
+// These are for showing who signed a revision.
+pub fn names() -> sql.Rows<AccountName> { "select id, name from {Accounts.rows()}" }
+
+pub type Revisions {}
+Revisions is tables.Shared { name = "revision" }
+
+pub fn revisions() -> sql.Rows<Revisions> { Revisions.rows().read_only() }
+
+pub fn Official.revisions(self) -> sql.Writable<Revisions, sql.Everyone> {
+  Revisions.rows().restrict_to("booth_id = {@booth_id} and entered_by = {@id}")
+}
+
+pub type Tallies {}
+Tallies is tables.Shared { name = "tally" }
+
+pub fn tallies() -> sql.Rows<Tallies> { Tallies.rows().read_only() }
+
+pub fn Official.tallies(self) -> sql.Writable<Tallies, sql.Everyone> {
+  Tallies.rows().restrict_to("booth_id = {@booth_id}")
 }

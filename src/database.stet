@@ -36,5 +36,29 @@ pub Migrations is db.Schema {
         insert into account (name, role) values ('admin', 'staff')
         """,
     ),
+    db.step(
+      "create_revision",
+      """
+        create table revision (
+          booth_id bigint not null references booth,
+          number bigint not null check (number >= 1),
+          entered_by bigint not null,
+          entered_at timestamptz not null default now(),
+          primary key (booth_id, number),
+          constraint entered_at_own_booth
+            foreign key (booth_id, entered_by) references account (booth_id, id));
+        create table tally (
+          booth_id bigint not null,
+          revision bigint not null,
+          election text not null,
+          received integer not null check (received between 0 and 999999),
+          handed_out integer not null check (handed_out between 0 and 999999),
+          canceled integer not null check (canceled between 0 and 999999),
+          found integer not null check (found between 0 and 999999),
+          is_sorted boolean not null,
+          primary key (booth_id, revision, election),
+          foreign key (booth_id, revision) references revision)
+        """,
+    ),
   ]
 }

@@ -12,12 +12,14 @@ import ./access { Role }
 import ./accounts
 import ./booths
 import ./database
+import ./revisions
 import ./sites
 
 fn add_routes(edit router: http.Router<Text>) {
   sites.add_routes(edit router)
   booths.add_routes(edit router)
   accounts.add_routes(edit router)
+  revisions.add_routes(edit router)
   router.health("/healthz", () => true)
 }
 

@@ -6,6 +6,7 @@ import server/scenarios { Reply, TestClient, as_user }
 import server/test_db
 import ./database
 import ./main
+import ./papers { Tally, Totals, sorted, totals }
 
 pub const admin_token: Str = "the admin's token for tests"
 
@@ -48,4 +49,16 @@ pub fn add_official(name: Str, booth_id: Int) -> TestClient {
 
 pub fn add_observer(name: Str) -> TestClient {
   add_account(name, json.object().put("name", name).put("role", "observer").finish())
+}
+
+pub fn balanced() -> Totals { totals(750, 412, 338, 412) }
+
+// The tallies of a booth from `add_booth`, whose boxes are sorted.
+pub fn sheet(president: Totals = balanced(), senate: Totals = balanced()) -> List<Tally> {
+  [sorted("president", president), sorted("senate", senate)]
+}
+
+pub fn enter(client: TestClient, booth_id: Int, replaces: Int, tallies: List<Tally>) -> Reply {
+  body = json.object().put("replaces", replaces).put("tallies", tallies).finish()
+  client.post("/booths/{booth_id}/revisions", body)
 }

@@ -1,0 +1,138 @@
+// A revision is one entry of all of a booth's tallies. It's never changed, so a correction is a new
+// revision, with the next number.
+import error
+import json { Json }
+import sql { Row }
+import server/db { Page, Tx }
+import server/http { Created, SignedIn }
+import server/row
+import server/verbs { Verbs }
+import ./access { Official }
+import ./booths
+import ./papers { Election, Tally, Totals }
+import ./sites { Paging }
+
+pub fn add_routes(edit router: http.Router<Text>) {
+  router.change_then("POST /booths/:booth_id/revisions", enter, show_saved)
+  router.query("GET /booths/:booth_id/revisions", list_revisions)
+  router.query("GET /booths/:booth_id/revisions/:number", show_revision)
+}
+
+// ## Reading
+
+data Signature is Json { official_id: Int, name: Text, at: Moment }
+
+data TestedTally is Json {
+  election: Election,
+  totals: Totals,
+  is_sorted: Bool,
+  stock_gap: Int,
+  box_gap: Int,
+}
+
+pub data Revision { number: Int, entered: Signature, is_balanced: Bool, tallies: List<TestedTally> }
+pub Revision is Json
+
+data Heading is Row { number: Int, entered_by: Int, entered_name: Text, entered_at: Moment }
+data TallyRow is Row { booth_id: Int, revision: Int, tally: Tally }
+
+fn headings(booth_id: Int) -> sql.Rows<Heading> {
+  """
+    select number, entered_by, author.name as entered_name, entered_at
+    from {access.revisions()} join {access.names()} author on author.id = entered_by
+    where revision.booth_id = {booth_id}
+    """
+}
+
+fn test_tally(tally: Tally) -> TestedTally {
+  Tally { election, totals, is_sorted } = tally
+  (stock_gap, box_gap) = (totals.stock_gap(), totals.box_gap())
+  TestedTally { election, totals, is_sorted, stock_gap, box_gap }
+}
+
+// Returns the revisions that have these headings, with their tallies in the booth's order.
+fn load(edit tx: Tx, booth_id: Int, headings: [Heading]) -> List<Revision> {
+  numbers = headings.map(heading => heading.number)
+  rows = tx.all<TallyRow>("""
+    select tally.* from {access.tallies()} join {access.booths()} on booth.id = booth_id
+    where booth_id = {booth_id} and revision = any({numbers})
+    order by array_position(booth.elections, election)
+    """)
+
+  headings.map(heading => {
+    Heading { number, entered_by, entered_name, entered_at } = heading
+    tallies = rows.filter(row => row.revision == number).map(row => row.tally)
+    Revision {
+      number,
+      entered: Signature { official_id: entered_by, name: entered_name, at: entered_at },
+      is_balanced: papers.all_balance(tallies),
+      tallies: tallies.map(test_tally),
+    }
+  })
+}
+
+pub fn find(edit tx: Tx, booth_id: Int, number: Int) -> Revision? {
+  found = tx.all<Heading>("select * from {headings(booth_id)} heading where number = {number}")
+  load(edit tx, booth_id, found).first()
+}
+
+// This is 0 for a booth that has entered nothing.
+pub fn latest_number(edit tx: Tx, booth_id: Int) -> Int {
+  tx.one<Int>("""
+    select number from {access.revisions()} where booth_id = {booth_id} order by number desc limit 1
+    """)
+    else 0
+}
+
+fn list_revisions(_: SignedIn<Text>, edit tx: Tx, booth_id: Int, paging: Paging) -> Page<Revision> {
+  _ = booths.find(edit tx, booth_id)
+  page = tx.page<Heading>(headings(booth_id), "number", paging.page())
+  Page { items: load(edit tx, booth_id, page.items), next: page.next }
+}
+
+fn show_revision(_: SignedIn<Text>, edit tx: Tx, booth_id: Int, number: Int) -> Revision {
+  error.found(find(edit tx, booth_id, number))
+}
+
+// ## Entering
+
+// This only keeps a runaway client from filling the database.
+const max_revisions = 1_000
+
+// `replaces` is the latest revision that the official has seen, or 0, so that nobody overwrites a
+// colleague's recount unawares. There's no free text here, in which a voter could be named.
+data NewRevision is Json { replaces: Int, tallies: List<Tally> }
+
+// The number of the revision that a change is to reply with.
+type Saved = http.Noted<db.NoNote, Int>
+
+fn enter(official: Official, edit tx: Tx, new: NewRevision) -> Saved {
+  booth_id = official.booth_id
+  booth = booths.find(edit tx, booth_id)
+  if new.tallies.map(tally => tally.election).sorted() != booth.elections.sorted() {
+    fail error.bad_request("send one tally for each of the booth's elections", code: "elections")
+  }
+
+  latest = latest_number(edit tx, booth_id)
+  if new.replaces != latest { fail not_latest() }
+  if latest >= max_revisions {
+    fail error.conflict("this booth has too many revisions", code: "too_many_revisions")
+  }
+
+  number = latest + 1
+  tx.execute("""
+    insert into {official.revisions()} (booth_id, number, entered_by)
+    values ({booth_id}, {number}, {official.id})
+    """)
+  rows = new.tallies.map(tally => TallyRow { booth_id, revision: number, tally })
+  _ = tx.insert_all(official.tallies(), rows)
+  http.Noted { note: (), reply: number }
+}
+
+fn not_latest() -> error.Error {
+  error.conflict("that isn't the booth's latest revision", code: "not_latest")
+}
+
+fn show_saved(official: Official, edit tx: Tx, number: Int) -> Created<Revision>? {
+  Created(row.required(find(edit tx, official.booth_id, number)))
+}

@@ -1,0 +1,83 @@
+import keys { KeyChecks }
+import tasks
+import server/scenarios { anonymous }
+import ./papers { sorted, totals }
+import ./scene {
+  add_booth, add_observer, add_official, add_site, admin, balanced, sheet, with_server,
+}
+
+with scenarios
+with Keys, KeyChecks = scene.fake_keys()
+
+test "an observer reads every revision, just as it was entered" {
+  with_server(() => {
+    booth = add_booth(add_site())
+    (ana, olga) = (add_official("Ana", booth), add_observer("Olga"))
+    first = scene.enter(ana, booth, 0, sheet(senate: totals(750, 412, 335, 414)).reversed())
+    expect first.status() == 201 and first.int_at("number") == 1
+    expect first.text_at("entered.name") == "Ana" and first.is_time_near("entered.at", 0s)
+    expect first.json_at("is_balanced") == "false"
+    expect first.json_at("tallies.1")
+      == `{"election":"senate","totals":{"received":750,"handed_out":412,"canceled":335,`
+        + `"found":414},"is_sorted":true,"stock_gap":-3,"box_gap":2}`
+
+    second = scene.enter(ana, booth, 1, sheet())
+    expect second.json_at("is_balanced") == "true"
+
+    path = "/booths/{booth}/revisions"
+    expect olga.get(path).json_at("items") == "[{first.body},{second.body}]"
+    expect olga.get("{path}/1").body == first.body
+    next = olga.get("{path}?limit=1").text_at("next")
+    expect olga.get("{path}?after={next}").json_at("items") == "[{second.body}]"
+    expect olga.get("{path}/3").status() == 404 and olga.get("/booths/9/revisions").status() == 404
+    expect anonymous().get(path).status() == 401
+  })
+}
+
+test "only a booth's own officials enter its totals" {
+  with_server(() => {
+    site = add_site()
+    (booth, other) = (add_booth(site), add_booth(site, "Contigua"))
+    for client in [add_official("Nora", other), add_observer("Olga"), admin()] {
+      expect scene.enter(client, booth, 0, sheet()).status() == 403
+    }
+  })
+}
+
+test "a revision has one tally for each election, and nothing but counts" {
+  with_server(() => {
+    booth = add_booth(add_site())
+    ana = add_official("Ana", booth)
+    for elections in [[], ["senate"], ["senate", "senate"], ["president", "senate", "mayor"]] {
+      tallies = elections.map(election => sorted(election, balanced()))
+      expect scene.enter(ana, booth, 0, tallies).text_at("code") == "elections"
+    }
+
+    good = json.object().put("replaces", 0).put("tallies", sheet()).finish()
+    for (part, bad) in [
+      ("750", "-1"),
+      ("750", "1000000"),
+      ("750", "7.5"),
+      (`,"is_sorted":true`, ""),
+      (`"replaces"`, `"note":"Juan voted twice","replaces"`),
+      (`"is_sorted"`, `"voters":["Juan"],"is_sorted"`),
+      (`"found"`, `"votes_for_green":7,"found"`),
+    ] {
+      expect ana.post("/booths/{booth}/revisions", good.replace(part, bad)).status() == 400
+    }
+
+    expect ana.post("/booths/{booth}/revisions", good).int_at("number") == 1
+  })
+}
+
+test "of two officials who enter totals at once, one is told of the other's" {
+  with_server(() => {
+    booth = add_booth(add_site())
+    officials = [add_official("Ana", booth), add_official("Beto", booth)]
+    replies = tasks.map_index(2, i => scene.enter(officials[i], booth, 0, sheet()))
+    [won, lost] = replies.sorted_by(reply => reply.status()) else panic("there are two")
+    expect won.status() == 201 and lost.text_at("code") == "not_latest"
+    expect scene.enter(officials[0], booth, 2, sheet()).text_at("code") == "not_latest"
+    expect admin().get("/booths/{booth}/revisions").json_at("items") == "[{won.body}]"
+  })
+}
