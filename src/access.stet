@@ -124,3 +124,12 @@ pub fn tallies() -> sql.Rows<Tallies> { Tallies.rows().read_only() }
 pub fn Official.tallies(self) -> sql.Writable<Tallies, sql.Everyone> {
   Tallies.rows().restrict_to("booth_id = {@booth_id}")
 }
+
+pub type Confirmations {}
+Confirmations is tables.Shared { name = "confirmation" }
+
+pub fn confirmations() -> sql.Rows<Confirmations> { Confirmations.rows().read_only() }
+
+pub fn Official.confirmations(self) -> sql.Writable<Confirmations, sql.Everyone> {
+  Confirmations.rows().restrict_to("booth_id = {@booth_id} and confirmed_by = {@id}")
+}

@@ -60,5 +60,19 @@ pub Migrations is db.Schema {
           foreign key (booth_id, revision) references revision)
         """,
     ),
+    db.step(
+      "create_confirmation",
+      """
+        create table confirmation (
+          booth_id bigint not null,
+          revision bigint not null,
+          confirmed_by bigint not null,
+          confirmed_at timestamptz not null default now(),
+          primary key (booth_id, revision),
+          foreign key (booth_id, revision) references revision,
+          constraint confirmed_at_own_booth
+            foreign key (booth_id, confirmed_by) references account (booth_id, id))
+        """,
+    ),
   ]
 }

@@ -14,13 +14,14 @@ import ./sites { Paging }
 
 pub fn add_routes(edit router: http.Router<Text>) {
   router.change_then("POST /booths/:booth_id/revisions", enter, show_saved)
+  router.change_then("POST /booths/:booth_id/revisions/:number/confirmation", confirm, show_saved)
   router.query("GET /booths/:booth_id/revisions", list_revisions)
   router.query("GET /booths/:booth_id/revisions/:number", show_revision)
 }
 
 // ## Reading
 
-data Signature is Json { official_id: Int, name: Text, at: Moment }
+pub data Signature is Json, Row { official_id: Int, name: Text, at: Moment }
 
 data TestedTally is Json {
   election: Election,
@@ -30,16 +31,24 @@ data TestedTally is Json {
   box_gap: Int,
 }
 
-pub data Revision { number: Int, entered: Signature, is_balanced: Bool, tallies: List<TestedTally> }
-pub Revision is Json
+pub data Revision {
+  number: Int,
+  entered: Signature,
+  confirmed: Signature?,
+  is_balanced: Bool,
+  tallies: List<TestedTally>,
+}
 
-data Heading is Row { number: Int, entered_by: Int, entered_name: Text, entered_at: Moment }
+pub Revision is Json { writes_null = true }
+
+// Who entered or confirmed the revision with this number.
+data Signed is Row { number: Int, by: Signature }
 data TallyRow is Row { booth_id: Int, revision: Int, tally: Tally }
 
-fn headings(booth_id: Int) -> sql.Rows<Heading> {
+fn entries(booth_id: Int) -> sql.Rows<Signed> {
   """
-    select number, entered_by, author.name as entered_name, entered_at
-    from {access.revisions()} join {access.names()} author on author.id = entered_by
+    select number, official.id as official_id, official.name, entered_at as at
+    from {access.revisions()} join {access.names()} official on official.id = entered_by
     where revision.booth_id = {booth_id}
     """
 }
@@ -50,21 +59,26 @@ fn test_tally(tally: Tally) -> TestedTally {
   TestedTally { election, totals, is_sorted, stock_gap, box_gap }
 }
 
-// Returns the revisions that have these headings, with their tallies in the booth's order.
-fn load(edit tx: Tx, booth_id: Int, headings: [Heading]) -> List<Revision> {
-  numbers = headings.map(heading => heading.number)
+// Returns the revisions that these entries made, with their tallies in the booth's order.
+fn load(edit tx: Tx, booth_id: Int, wanted: [Signed]) -> List<Revision> {
+  numbers = wanted.map(entry => entry.number)
   rows = tx.all<TallyRow>("""
     select tally.* from {access.tallies()} join {access.booths()} on booth.id = booth_id
     where booth_id = {booth_id} and revision = any({numbers})
     order by array_position(booth.elections, election)
     """)
+  confirmations = tx.all<Signed>("""
+    select revision as number, official.id as official_id, official.name, confirmed_at as at
+    from {access.confirmations()} join {access.names()} official on official.id = confirmed_by
+    where confirmation.booth_id = {booth_id} and revision = any({numbers})
+    """)
 
-  headings.map(heading => {
-    Heading { number, entered_by, entered_name, entered_at } = heading
-    tallies = rows.filter(row => row.revision == number).map(row => row.tally)
+  wanted.map(entry => {
+    tallies = rows.filter(row => row.revision == entry.number).map(row => row.tally)
     Revision {
-      number,
-      entered: Signature { official_id: entered_by, name: entered_name, at: entered_at },
+      number: entry.number,
+      entered: entry.by,
+      confirmed: confirmations.first_where(signed => signed.number == entry.number)?.by,
       is_balanced: papers.all_balance(tallies),
       tallies: tallies.map(test_tally),
     }
@@ -72,7 +86,7 @@ fn load(edit tx: Tx, booth_id: Int, headings: [Heading]) -> List<Revision> {
 }
 
 pub fn find(edit tx: Tx, booth_id: Int, number: Int) -> Revision? {
-  found = tx.all<Heading>("select * from {headings(booth_id)} heading where number = {number}")
+  found = tx.all<Signed>("select * from {entries(booth_id)} entry where number = {number}")
   load(edit tx, booth_id, found).first()
 }
 
@@ -86,7 +100,7 @@ pub fn latest_number(edit tx: Tx, booth_id: Int) -> Int {
 
 fn list_revisions(_: SignedIn<Text>, edit tx: Tx, booth_id: Int, paging: Paging) -> Page<Revision> {
   _ = booths.find(edit tx, booth_id)
-  page = tx.page<Heading>(headings(booth_id), "number", paging.page())
+  page = tx.page<Signed>(entries(booth_id), "number", paging.page())
   Page { items: load(edit tx, booth_id, page.items), next: page.next }
 }
 
@@ -94,7 +108,7 @@ fn show_revision(_: SignedIn<Text>, edit tx: Tx, booth_id: Int, number: Int) -> 
   error.found(find(edit tx, booth_id, number))
 }
 
-// ## Entering
+// ## Entering and confirming
 
 // This only keeps a runaway client from filling the database.
 const max_revisions = 1_000
@@ -126,6 +140,26 @@ fn enter(official: Official, edit tx: Tx, new: NewRevision) -> Saved {
     """)
   rows = new.tallies.map(tally => TallyRow { booth_id, revision: number, tally })
   _ = tx.insert_all(official.tallies(), rows)
+  http.Noted { note: (), reply: number }
+}
+
+// Totals that don't balance can be confirmed too, since they may be the truth.
+fn confirm(official: Official, edit tx: Tx, number: Int) -> Saved {
+  booth_id = official.booth_id
+  revision = error.found(find(edit tx, booth_id, number))
+  if revision.entered.official_id == official.id {
+    fail error.forbidden("a second official has to confirm what you entered", code: "own_revision")
+  }
+
+  if number != latest_number(edit tx, booth_id) { fail not_latest() }
+  if revision.confirmed is not none {
+    fail error.conflict("that revision is already confirmed", code: "already_confirmed")
+  }
+
+  tx.execute("""
+    insert into {official.confirmations()} (booth_id, revision, confirmed_by)
+    values ({booth_id}, {number}, {official.id})
+    """)
   http.Noted { note: (), reply: number }
 }
 

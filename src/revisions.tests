@@ -81,3 +81,79 @@ test "of two officials who enter totals at once, one is told of the other's" {
     expect admin().get("/booths/{booth}/revisions").json_at("items") == "[{won.body}]"
   })
 }
+
+test "only a second official of the booth confirms its totals" {
+  with_server(() => {
+    site = add_site()
+    (booth, other) = (add_booth(site), add_booth(site, "Contigua"))
+    (ana, beto) = (add_official("Ana", booth), add_official("Beto", booth))
+    expect scene.confirm(beto, booth, 1).status() == 404
+    entered = scene.enter(ana, booth, 0, sheet(senate: totals(750, 412, 338, 411)))
+    expect entered.json_at("confirmed") == "null"
+
+    expect scene.confirm(ana, booth, 1).text_at("code") == "own_revision"
+    for client in [add_official("Nora", other), add_observer("Olga"), admin()] {
+      expect scene.confirm(client, booth, 1).status() == 403
+    }
+
+    confirmed = scene.confirm(beto, booth, 1)
+    expect confirmed.status() == 201 and confirmed.text_at("confirmed.name") == "Beto"
+    expect confirmed.json_at("tallies") == entered.json_at("tallies")
+    expect scene.confirm(beto, booth, 1).text_at("code") == "already_confirmed"
+  })
+}
+
+test "a confirmation stays with its revision, and doesn't pass to the next" {
+  with_server(() => {
+    booth = add_booth(add_site())
+    (ana, beto) = (add_official("Ana", booth), add_official("Beto", booth))
+    _ = scene.enter(ana, booth, 0, sheet())
+    _ = scene.confirm(beto, booth, 1)
+    _ = scene.enter(ana, booth, 1, sheet())
+    _ = scene.enter(beto, booth, 2, sheet())
+    expect scene.confirm(beto, booth, 2).text_at("code") == "not_latest"
+
+    all = ana.get("/booths/{booth}/revisions")
+    expect all.text_at("items.0.confirmed.name") == "Beto"
+    expect all.json_at("items.1.confirmed") == "null" and all.json_at("items.2.confirmed") == "null"
+    expect scene.confirm(ana, booth, 3).status() == 201
+  })
+}
+
+test "two confirmations and a recount at once confirm the old totals once at most" {
+  with_server(() => {
+    booth = add_booth(add_site())
+    officials = ["Ana", "Beto", "Caro"].map(name => add_official(name, booth))
+    _ = scene.enter(officials[0], booth, 0, sheet())
+    statuses = tasks.map_index(3, i => {
+      if i > 0 { return scene.confirm(officials[i], booth, 1).status() }
+      scene.enter(officials[0], booth, 1, sheet(senate: totals(750, 400, 350, 400))).status()
+    })
+
+    all = admin().get("/booths/{booth}/revisions")
+    was_confirmed = all.json_at("items.0.confirmed") != "null"
+    expect statuses[0] == 201 and all.json_at("items.1.confirmed") == "null"
+    expect statuses[1..].sorted() == if was_confirmed { [201, 409] } else { [409, 409] }
+  })
+}
+
+test "whatever fails, a retry enters and confirms just once, and that outlasts a restart" {
+  set_time_limit(120s)
+  with_server(() => {
+    booth = add_booth(add_site())
+    ana = add_official("Ana", booth).with_header("idempotency-key", "entering")
+    beto = add_official("Beto", booth).with_header("idempotency-key", "confirming")
+    simulate(() => {
+      _ = scene.enter(ana, booth, 0, sheet())
+      _ = scene.confirm(beto, booth, 1)
+    })
+
+    expect scene.enter(ana, booth, 0, sheet()).status() == 201
+    confirmed = scene.confirm(beto, booth, 1)
+    expect confirmed.status() == 201 and confirmed.int_at("tallies.size") == 2
+
+    scenarios.kill()
+    scenarios.start([])
+    expect admin().get("/booths/{booth}/revisions").json_at("items") == "[{confirmed.body}]"
+  })
+}

@@ -62,3 +62,7 @@ pub fn enter(client: TestClient, booth_id: Int, replaces: Int, tallies: List<Tal
   body = json.object().put("replaces", replaces).put("tallies", tallies).finish()
   client.post("/booths/{booth_id}/revisions", body)
 }
+
+pub fn confirm(client: TestClient, booth_id: Int, number: Int) -> Reply {
+  client.post("/booths/{booth_id}/revisions/{number}/confirmation", "")
+}
