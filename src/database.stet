@@ -1,5 +1,6 @@
 // The tables, and the rules that the database itself keeps.
 import server/db
+import server/db_rules
 import server/idempotency_sql
 
 pub type Migrations {}
@@ -72,6 +73,37 @@ pub Migrations is db.Schema {
           foreign key (booth_id, revision) references revision,
           constraint confirmed_at_own_booth
             foreign key (booth_id, confirmed_by) references account (booth_id, id))
+        """,
+    ),
+
+    // What has been entered or confirmed is final, whichever route or program tries to alter it.
+    db_rules.on_update("revision_is_final", "revision", "false"),
+    db_rules.on_delete("revision_is_kept", "revision", "false"),
+    db_rules.on_update("tally_is_final", "tally", "false"),
+    db_rules.on_delete("tally_is_kept", "tally", "false"),
+    db_rules.on_update("confirmation_is_final", "confirmation", "false"),
+    db_rules.on_delete("confirmation_is_kept", "confirmation", "false"),
+
+    // With the tally's key, these give a revision exactly its booth's elections from the start.
+    db_rules.on_insert(
+      "tally_is_for_booths_election",
+      "tally",
+      "exists (select 1 from booth where id = new.booth_id and new.election = any(elections))",
+    ),
+    db_rules.on_insert(
+      "revision_has_every_election",
+      "revision",
+      """
+        (select count(*) from tally where booth_id = new.booth_id and revision = new.number)
+          = (select cardinality(elections) from booth where id = new.booth_id)
+        """,
+    ),
+    db_rules.on_insert(
+      "confirmed_by_second_official",
+      "confirmation",
+      """
+        new.confirmed_by
+          <> (select entered_by from revision where booth_id = new.booth_id and number = new.revision)
         """,
     ),
   ]

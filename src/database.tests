@@ -1,0 +1,58 @@
+// No route sends these statements. They show that the database would refuse one that did.
+import keys { KeyChecks }
+import sql
+import server/scenarios
+import server/test_db
+import ./scene { add_booth, add_official, add_site, confirm, enter, sheet, with_server }
+
+with scenarios
+with Keys, KeyChecks = scene.fake_keys()
+
+// Returns why the database refused the statement, or "saved".
+fn outcome(statement: sql.Statement) -> Text {
+  with db.Pool = db.new_pool(), db.Db = test_db.of_scene() {
+    db.transaction(tx => tx.execute(statement)) catch e { return e.operator_message() }
+  }
+
+  "saved"
+}
+
+// At booth 1, Ana (account 2) has entered two revisions, and Beto (3) has confirmed the first. Nora
+// (4) serves at booth 2.
+fn with_history(scene: fn()) {
+  with_server(() => {
+    site = add_site()
+    (booth, other) = (add_booth(site), add_booth(site, "Contigua"))
+    (ana, beto) = (add_official("Ana", booth), add_official("Beto", booth))
+    _ = add_official("Nora", other)
+    expect enter(ana, booth, 0, sheet()).status() == 201 and confirm(beto, booth, 1).status() == 201
+    expect enter(ana, booth, 1, sheet()).status() == 201
+    scene()
+  })
+}
+
+test "history can't be changed or deleted" {
+  with_history(() => {
+    expect outcome("update tally set found = 1").contains("tally_is_final")
+    expect outcome("delete from tally").contains("tally_is_kept")
+    expect outcome("update revision set entered_by = 3").contains("revision_is_final")
+    expect outcome("update confirmation set revision = 2").contains("confirmation_is_final")
+    expect outcome("delete from confirmation").contains("confirmation_is_kept")
+    expect outcome("""
+      with gone as (delete from tally where revision = 2) delete from revision where number = 2
+      """)
+      .contains("_is_kept")
+  })
+}
+
+test "a revision has just its booth's elections, and is signed by two of its officials" {
+  with_history(() => {
+    expect outcome("insert into tally values (1, 1, 'mayor', 0, 0, 0, 0, true)")
+      .contains("tally_is_for_booths_election")
+    expect outcome("insert into revision values (1, 3, 2)").contains("revision_has_every_election")
+    expect outcome("insert into revision values (1, 3, 4)").contains("entered_at_own_booth")
+    expect outcome("insert into confirmation values (1, 2, 2)").contains("second_official")
+    expect outcome("insert into confirmation values (1, 2, 4)").contains("confirmed_at_own_booth")
+    expect outcome("insert into confirmation values (1, 2, 3)") == "saved"
+  })
+}
