@@ -12,6 +12,7 @@ import ./access { Role }
 import ./accounts
 import ./booths
 import ./database
+import ./reports
 import ./revisions
 import ./sites
 
@@ -20,6 +21,7 @@ fn add_routes(edit router: http.Router<Text>) {
   booths.add_routes(edit router)
   accounts.add_routes(edit router)
   revisions.add_routes(edit router)
+  reports.add_routes(edit router)
   router.health("/healthz", () => true)
 }
 

@@ -1,6 +1,7 @@
 // A revision is one entry of all of a booth's tallies. It's never changed, so a correction is a new
 // revision, with the next number.
 import error
+import format { Flat }
 import json { Json }
 import sql { Row }
 import server/db { Page, Tx }
@@ -9,7 +10,7 @@ import server/row
 import server/verbs { Verbs }
 import ./access { Official }
 import ./booths
-import ./papers { Election, Tally, Totals }
+import ./papers { Tally }
 import ./sites { Paging }
 
 pub fn add_routes(edit router: http.Router<Text>) {
@@ -23,13 +24,7 @@ pub fn add_routes(edit router: http.Router<Text>) {
 
 pub data Signature is Json, Row { official_id: Int, name: Text, at: Moment }
 
-data TestedTally is Json {
-  election: Election,
-  totals: Totals,
-  is_sorted: Bool,
-  stock_gap: Int,
-  box_gap: Int,
-}
+pub data TestedTally is Json { tally: Flat<Tally>, stock_gap: Int, box_gap: Int }
 
 pub data Revision {
   number: Int,
@@ -40,6 +35,8 @@ pub data Revision {
 }
 
 pub Revision is Json { writes_null = true }
+
+pub fn Revision.entered_tallies(self) -> List<Tally> { @tallies.map(tested => tested.tally.value) }
 
 // Who entered or confirmed the revision with this number.
 data Signed is Row { number: Int, by: Signature }
@@ -54,9 +51,8 @@ fn entries(booth_id: Int) -> sql.Rows<Signed> {
 }
 
 fn test_tally(tally: Tally) -> TestedTally {
-  Tally { election, totals, is_sorted } = tally
-  (stock_gap, box_gap) = (totals.stock_gap(), totals.box_gap())
-  TestedTally { election, totals, is_sorted, stock_gap, box_gap }
+  totals = tally.totals
+  TestedTally { tally: Flat(tally), stock_gap: totals.stock_gap(), box_gap: totals.box_gap() }
 }
 
 // Returns the revisions that these entries made, with their tallies in the booth's order.

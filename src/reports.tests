@@ -1,0 +1,45 @@
+import keys { KeyChecks }
+import server/scenarios { Reply, anonymous }
+import ./papers { sorted, totals, unsorted }
+import ./scene {
+  add_booth, add_observer, add_official, add_site, admin, balanced, confirm, enter, sheet,
+  with_server,
+}
+
+with scenarios
+with Keys, KeyChecks = scene.fake_keys()
+
+fn report(booth_id: Int) -> Reply { admin().get("/booths/{booth_id}/report") }
+
+test "a booth is accounted for once its latest totals balance, are sorted and are confirmed" {
+  with_server(() => {
+    booth = add_booth(add_site())
+    (ana, beto) = (add_official("Ana", booth), add_official("Beto", booth))
+    expect report(booth).text_at("status") == "awaiting_totals"
+    expect report(booth).json_at("revision") == "null"
+
+    _ = enter(ana, booth, 0, [sorted("president", balanced()), unsorted("senate", balanced())])
+    _ = confirm(beto, booth, 1)
+    expect report(booth).text_at("status") == "awaiting_sorting"
+
+    _ = enter(ana, booth, 1, sheet())
+    expect report(booth).text_at("status") == "awaiting_confirmation"
+    confirmed = confirm(beto, booth, 2)
+    seen = add_observer("Olga").get("/booths/{booth}/report")
+    expect seen.text_at("status") == "accounted_for" and seen.json_at("revision") == confirmed.body
+
+    _ = enter(ana, booth, 2, sheet())
+    expect report(booth).text_at("status") == "awaiting_confirmation"
+    expect report(99).status() == 404 and anonymous().get("/booths/1/report").status() == 401
+  })
+}
+
+test "gaps in two elections that sum to nothing are a mismatch, even once confirmed" {
+  with_server(() => {
+    booth = add_booth(add_site())
+    tallies = sheet(totals(750, 412, 338, 410), totals(750, 412, 338, 414))
+    _ = enter(add_official("Ana", booth), booth, 0, tallies)
+    expect confirm(add_official("Beto", booth), booth, 1).status() == 201
+    expect report(booth).text_at("status") == "mismatch"
+  })
+}

@@ -1,0 +1,28 @@
+// Whether a booth's officials can go home, or what they still have to do.
+import json { Json }
+import ./papers { Tally, adds_up }
+
+pub type Status =
+  | awaiting_totals
+  | mismatch
+  | awaiting_sorting
+  | awaiting_confirmation
+  | accounted_for
+
+pub Status is Json
+
+// `tallies` are those of the booth's latest revision, so there are none until it has one.
+pub fn of(tallies: [Tally], is_confirmed: Bool) -> Status {
+  claim (result is :mismatch) == any tally in tallies { not adds_up(tally.totals) }
+  claim (result is :accounted_for)
+    == (is_confirmed
+      and tallies.size > 0
+      and every tally in tallies { adds_up(tally.totals) and tally.is_sorted })
+
+  if tallies.is_empty() { return :awaiting_totals }
+  if not papers.all_balance(tallies) { return :mismatch }
+
+  // In an unsorted box, another election's stray paper could be standing in for a missing one.
+  if not tallies.all(tally => tally.is_sorted) { return :awaiting_sorting }
+  if is_confirmed { :accounted_for } else { :awaiting_confirmation }
+}
