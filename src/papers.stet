@@ -17,6 +17,32 @@ pub data Totals { received: Count, handed_out: Count, canceled: Count, found: Co
 pub Totals is Json
 pub Totals is Row
 
+pub type Pile = received | handed_out | canceled | found
+pub Pile is Json
+
+pub fn Totals.count(self, pile: Pile) -> Count {
+  match pile {
+    :received => @received
+    :handed_out => @handed_out
+    :canceled => @canceled
+    :found => @found
+  }
+}
+
+// Returns a copy in which `pile` has that count.
+pub fn Totals.replacing(self, pile: Pile, count: Count) -> Totals {
+  claim every each: Pile {
+    result.count(each) == if each == pile { count } else { @count(each) }
+  }
+
+  match pile {
+    :received => Totals { ..self, received: count }
+    :handed_out => Totals { ..self, handed_out: count }
+    :canceled => Totals { ..self, canceled: count }
+    :found => Totals { ..self, found: count }
+  }
+}
+
 // The spec's rule, for claims. Keep it apart from the code below, which it checks.
 pub spec fn adds_up(totals: Totals) -> Bool {
   totals.received == totals.handed_out + totals.canceled and totals.handed_out == totals.found

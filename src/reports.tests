@@ -1,5 +1,6 @@
 import keys { KeyChecks }
 import server/scenarios { Reply, anonymous }
+import server/test_db
 import ./papers { sorted, totals, unsorted }
 import ./scene {
   add_booth, add_observer, add_official, add_site, admin, balanced, confirm, enter, sheet,
@@ -41,5 +42,24 @@ test "gaps in two elections that sum to nothing are a mismatch, even once confir
     _ = enter(add_official("Ana", booth), booth, 0, tallies)
     expect confirm(add_official("Beto", booth), booth, 1).status() == 201
     expect report(booth).text_at("status") == "mismatch"
+  })
+}
+
+test "swapped digits are suggested, and no count changes" {
+  with_server(() => {
+    booth = add_booth(add_site())
+    entered = enter(add_official("Ana", booth), booth, 0, sheet(senate: totals(750, 412, 383, 412)))
+    before = test_db.rows("select * from tally order by election")
+
+    seen = report(booth)
+    expect seen.int_at("explanations.size") == 1
+    expect seen.text_at("explanations.0.kind") == "swapped_digits"
+    expect seen.text_at("explanations.0.message")
+      == "The senate papers canceled may be 338 and not 383, with two digits swapped."
+    expect seen.int_at("explanations.0.what_if.box.tally.totals.canceled") == 383
+    expect seen.int_at("explanations.0.what_if.would_be.canceled") == 338
+
+    expect seen.text_at("status") == "mismatch" and seen.json_at("revision") == entered.body
+    expect test_db.rows("select * from tally order by election") == before
   })
 }
