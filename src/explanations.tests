@@ -40,3 +40,18 @@ test "any swap of digits in true totals is found" (voted: Half, unused: Half, pi
     expect explain([box]).has(:swapped_digits(slip))
   }
 }
+
+test "two totals in each other's places are offered once" {
+  expect messages(totals(750, 338, 412, 412)) == [
+    "The totals of senate papers handed out and canceled may each be written in the other's place.",
+  ]
+}
+
+test "any exchange of true totals that shows is found" (voted: Half, unused: Half) {
+  truth = totals(voted + unused, voted, unused, voted)
+  (a, b) = (each(Pile.all), each(Pile.all))
+  written = truth.replacing(a, truth.count(b)).replacing(b, truth.count(a))
+  found = explain([at_booth(1, sorted("senate", written))])
+  expect written.is_balanced()
+    != found.any(one => one is :swapped_totals(slip) and slip.what_if.would_be == truth)
+}
