@@ -1,11 +1,13 @@
 // Innocent explanations for totals that don't balance. Each is only a "what if", beside the totals
 // as they were entered.
 import json { Json }
+import sql { Row }
 import ./digits
 import ./papers { Count, Pile, Tally, Totals, adds_up }
 
 // One election's box at one booth, with its tally in that booth's latest revision.
 pub data BallotBox { booth_id: Int, booth_name: Text, revision: Int, tally: Tally }
+pub BallotBox is Row
 
 // What a box's totals would be, if an explanation were right.
 pub data WhatIf { box: BallotBox, would_be: Totals }
@@ -15,7 +17,14 @@ pub data SwappedDigits { pile: Pile, what_if: WhatIf }
 // Two totals were each written in the other's place.
 pub data SwappedTotals { first: Pile, second: Pile, what_if: WhatIf }
 
-pub type Explanation = swapped_totals(SwappedTotals) | swapped_digits(SwappedDigits)
+// Some papers that belong in the `short` box were dropped in the one that's `over`.
+pub data WrongBox { papers: Int, short: WhatIf, over: WhatIf }
+
+pub type Explanation =
+  | wrong_box(WrongBox)
+  | swapped_totals(SwappedTotals)
+  | swapped_digits(SwappedDigits)
+
 pub Explanation is Json { tag = :member("kind") }
 
 // ## What may be offered
@@ -27,11 +36,39 @@ pub spec fn closes_gap(what_if: WhatIf) -> Bool {
 
 // The explanation is about the booth's own boxes, closes their gap, and differs from what was
 // entered in just the way that it says.
-pub spec fn is_sound(explanation: Explanation, own: [BallotBox]) -> Bool {
+pub spec fn is_sound(explanation: Explanation, own: [BallotBox], nearby: [BallotBox]) -> Bool {
   match explanation {
+    :wrong_box(slip) => is_own_pair(slip.short.box, slip.over.box, own, nearby) and is_move(slip)
     :swapped_totals(slip) => own.has(slip.what_if.box) and is_total_swap(slip)
     :swapped_digits(slip) => own.has(slip.what_if.box) and is_digit_swap(slip)
   }
+}
+
+spec fn is_own_pair(a: BallotBox, b: BallotBox, own: [BallotBox], nearby: [BallotBox]) -> Bool {
+  (own.has(a) and (own.has(b) or nearby.has(b))) or (nearby.has(a) and own.has(b))
+}
+
+// One box gains just the papers that the other loses, and no other total differs.
+spec fn is_move(slip: WrongBox) -> Bool {
+  slip.papers > 0
+    and closes_gap(slip.short)
+    and gains(slip.short, slip.papers)
+    and closes_gap(slip.over)
+    and gains(slip.over, -slip.papers)
+}
+
+spec fn gains(what_if: WhatIf, moved: Int) -> Bool {
+  entered = what_if.box.tally.totals
+  every pile: Pile {
+    what_if.would_be.count(pile) == entered.count(pile) + if pile is :found { moved } else { 0 }
+  }
+}
+
+// Papers that are known to be one election's would be making up for another's.
+pub spec fn offsets_elections(explanation: Explanation) -> Bool {
+  explanation is :wrong_box(slip)
+    and slip.over.box.tally.is_sorted
+    and slip.over.box.tally.election != slip.short.box.tally.election
 }
 
 spec fn is_total_swap(slip: SwappedTotals) -> Bool {
@@ -55,11 +92,27 @@ spec fn is_digit_swap(slip: SwappedDigits) -> Bool {
 
 // ## Finding explanations
 
-// Returns the explanations for a booth's boxes.
-pub fn explain(own: [BallotBox]) -> List<Explanation> {
-  claim every explanation in result { is_sound(explanation, own) }
+// Returns the explanations for a booth's `own` boxes. `nearby` has those of the site's other
+// booths. A wrong box comes first, since one slip then explains two mismatches, and swapped digits
+// last, since they fit by chance most often.
+pub fn explain(own: [BallotBox], nearby: [BallotBox]) -> List<Explanation> {
+  claim every explanation in result { is_sound(explanation, own, nearby) }
+  claim every explanation in result { not offsets_elections(explanation) }
 
   var found = List<Explanation>()
+  for short in own {
+    for over in own {
+      if wrong_box(short, over) is some(slip) { found.push(:wrong_box(slip)) }
+    }
+  }
+
+  for box in own {
+    for other in nearby {
+      if wrong_box(box, other) is some(slip) { found.push(:wrong_box(slip)) }
+      if wrong_box(other, box) is some(slip) { found.push(:wrong_box(slip)) }
+    }
+  }
+
   for box in own {
     for at, first in Pile.all {
       for second in Pile.all[at + 1..] {
@@ -80,6 +133,31 @@ pub fn explain(own: [BallotBox]) -> List<Explanation> {
 fn what_if(box: BallotBox, would_be: Totals) -> WhatIf? {
   if box.tally.totals.is_balanced() or not would_be.is_balanced() { return none }
   WhatIf { box, would_be }
+}
+
+// Whether `other` could be holding papers that were meant for `box`.
+fn could_hold_strays(other: BallotBox, box: BallotBox) -> Bool {
+  is_same_election = other.tally.election == box.tally.election
+  if other.booth_id != box.booth_id { return is_same_election }
+  not is_same_election and not other.tally.is_sorted
+}
+
+fn wrong_box(short: BallotBox, over: BallotBox) -> WrongBox? {
+  claim if result is some(slip) {
+    slip.short.box == short
+      and slip.over.box == over
+      and is_move(slip)
+      and not offsets_elections(:wrong_box(slip))
+  }
+
+  (lacking, extra) = (short.tally.totals, over.tally.totals)
+  moved = extra.box_gap()
+  if moved <= 0 or lacking.box_gap() != -moved or not could_hold_strays(over, short) { return none }
+  WrongBox {
+    papers: moved,
+    short: try what_if(short, lacking.replacing(:found, lacking.handed_out)),
+    over: try what_if(over, extra.replacing(:found, extra.handed_out)),
+  }
 }
 
 fn swapped_totals(box: BallotBox, first: Pile, second: Pile) -> SwappedTotals? {
@@ -110,6 +188,11 @@ fn swapped_digits(box: BallotBox, pile: Pile) -> SwappedDigits? {
 
 pub fn Explanation.message(self) -> Text {
   match self {
+    :wrong_box(WrongBox { papers: moved, short, over }) => {
+      strays = moved.with_noun("paper", "papers")
+      "{strays} for {short.box.tally.election} from {short.box.booth_name} may have been dropped "
+        + "in the {over.box.tally.election} box of {over.box.booth_name}."
+    }
     :swapped_totals(SwappedTotals { first, second, what_if: WhatIf { box, .. } }) =>
       "The totals of {box.tally.election} papers {in_words(first)} and {in_words(second)} may "
         + "each be written in the other's place."

@@ -1,11 +1,11 @@
-import ./papers { sorted, totals }
+import ./papers { sorted, totals, unsorted }
 
 pub fn at_booth(booth_id: Int, tally: Tally) -> BallotBox {
   BallotBox { booth_id, booth_name: "Booth {booth_id}", revision: 1, tally }
 }
 
 fn messages(entered: Totals) -> List<Text> {
-  explain([at_booth(1, sorted("senate", entered))]).map(explanation => explanation.message())
+  explain([at_booth(1, sorted("senate", entered))], []).map(explanation => explanation.message())
 }
 
 expect messages(totals(750, 412, 338, 412)).is_empty()
@@ -37,7 +37,7 @@ test "any swap of digits in true totals is found" (voted: Half, unused: Half, pi
   for written in digits.swaps_of(truth.count(pile)) {
     box = at_booth(1, sorted("senate", truth.replacing(pile, written)))
     slip = SwappedDigits { pile, what_if: WhatIf { box, would_be: truth } }
-    expect explain([box]).has(:swapped_digits(slip))
+    expect explain([box], []).has(:swapped_digits(slip))
   }
 }
 
@@ -51,7 +51,46 @@ test "any exchange of true totals that shows is found" (voted: Half, unused: Hal
   truth = totals(voted + unused, voted, unused, voted)
   (a, b) = (each(Pile.all), each(Pile.all))
   written = truth.replacing(a, truth.count(b)).replacing(b, truth.count(a))
-  found = explain([at_booth(1, sorted("senate", written))])
+  found = explain([at_booth(1, sorted("senate", written))], [])
   expect written.is_balanced()
     != found.any(one => one is :swapped_totals(slip) and slip.what_if.would_be == truth)
+}
+
+// Totals that balance, but for `gap` papers too many in the box.
+pub fn off_by(gap: Int) -> Totals { totals(750, 412, 338, 412 + gap) }
+
+fn strays(own: [Tally], nearby: [Tally] = []) -> List<Text> {
+  found = explain(own.map(tally => at_booth(1, tally)), nearby.map(tally => at_booth(2, tally)))
+  found.map(explanation => explanation.message())
+}
+
+test "papers may be in another election's box, until that box has been sorted" {
+  short = sorted("president", off_by(-2))
+  expect strays([short, unsorted("senate", off_by(2))])
+    == ["2 papers for president from Booth 1 may have been dropped in the senate box of Booth 1."]
+  expect strays([short, sorted("senate", off_by(2))]).is_empty()
+}
+
+test "papers may be in the same election's box at the next booth, either way" {
+  (short, over) = (sorted("senate", off_by(-1)), sorted("senate", off_by(1)))
+  expect strays([short], [over])
+    == ["1 paper for senate from Booth 1 may have been dropped in the senate box of Booth 2."]
+  expect strays([over], [short])
+    == ["1 paper for senate from Booth 2 may have been dropped in the senate box of Booth 1."]
+  expect strays([short], [unsorted("president", off_by(1))]).is_empty()
+}
+
+test "a wrong box isn't offered unless both boxes would then balance" {
+  short = unsorted("president", off_by(-2))
+  for over in [off_by(0), off_by(1), off_by(3), off_by(-2), totals(750, 412, 337, 414)] {
+    expect strays([short, unsorted("senate", over)]).is_empty()
+  }
+}
+
+test "every box that could have the papers is offered, the booth's own first" {
+  own = [unsorted("mayor", off_by(2)), unsorted("senate", off_by(-2))]
+  expect strays(own, [sorted("senate", off_by(2))]) == [
+    "2 papers for senate from Booth 1 may have been dropped in the mayor box of Booth 1.",
+    "2 papers for senate from Booth 1 may have been dropped in the senate box of Booth 2.",
+  ]
 }

@@ -4,6 +4,7 @@ import json { Json }
 import server/db { Tx }
 import server/http { SignedIn }
 import server/verbs { Verbs }
+import ./access
 import ./booths { Booth }
 import ./explanations { BallotBox, Explanation }
 import ./revisions { Revision }
@@ -20,26 +21,31 @@ Report is Json { writes_null = true }
 
 fn show_report(_: SignedIn<Text>, edit tx: Tx, booth_id: Int) -> Report {
   booth = booths.find(edit tx, booth_id)
-  number = revisions.latest_number(edit tx, booth_id)
-  revision = revisions.find(edit tx, booth_id, number)
-  tallies = revision.map(latest => latest.entered_tallies()) else []
+  revision = revisions.find(edit tx, booth_id, revisions.latest_number(edit tx, booth_id))
   is_confirmed = revision is some(latest) and latest.confirmed is not none
 
-  own = tallies.map(tally => BallotBox {
-    booth_id,
-    booth_name: booth.name,
-    revision: number,
-    tally,
-  })
-
-  found = explanations.explain(own)
+  boxes = boxes_at_site(edit tx, booth.site_id)
+  own = boxes.filter(box => box.booth_id == booth_id)
+  nearby = boxes.filter(box => box.booth_id != booth_id)
+  found = explanations.explain(own, nearby)
   Report {
     booth,
-    status: status.of(tallies, is_confirmed),
+    status: status.of(own.map(box => box.tally), is_confirmed),
     revision,
     explanations: found.map(each => Suggestion {
       message: each.message(),
       explanation: Flat(each),
     }),
   }
+}
+
+// Returns the boxes in each booth's latest revision, whether or not that's confirmed.
+fn boxes_at_site(edit tx: Tx, site_id: Int) -> List<BallotBox> {
+  tx.all<BallotBox>("""
+    select booth.name as booth_name, tally.*
+    from {access.booths()} join {access.tallies()} on tally.booth_id = booth.id
+    where booth.site_id = {site_id}
+      and tally.revision = (select max(number) from {access.revisions()} where booth_id = booth.id)
+    order by booth.id, array_position(booth.elections, tally.election)
+    """)
 }

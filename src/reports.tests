@@ -63,3 +63,28 @@ test "swapped digits are suggested, and no count changes" {
     expect test_db.rows("select * from tally order by election") == before
   })
 }
+
+test "strays are looked for in the latest totals of the same site's booths" {
+  with_server(() => {
+    site = add_site()
+    (ours, next, far) = (add_booth(site), add_booth(site, "Contigua"), add_booth(add_site()))
+    (short, over) = (totals(750, 412, 338, 410), totals(750, 500, 250, 502))
+    _ = enter(add_official("Ana", ours), ours, 0, sheet(senate: short))
+    _ = enter(add_official("Fer", far), far, 0, sheet(senate: over))
+    expect report(ours).int_at("explanations.size") == 0
+
+    nora = add_official("Nora", next)
+    _ = enter(nora, next, 0, sheet())
+    _ = enter(nora, next, 1, sheet(senate: over))
+    seen = report(ours)
+    expect seen.int_at("explanations.size") == 1 and seen.text_at("status") == "mismatch"
+    expect seen.text_at("explanations.0.message")
+      == "2 papers for senate from Básica may have been dropped in the senate box of Contigua."
+    expect seen.int_at("explanations.0.over.box.revision") == 2
+    expect report(next).json_at("explanations") == seen.json_at("explanations")
+
+    _ = enter(nora, next, 2, sheet())
+    expect report(ours).int_at("explanations.size") == 0
+    expect report(next).text_at("status") == "awaiting_confirmation"
+  })
+}

@@ -36,8 +36,6 @@ pub data Revision {
 
 pub Revision is Json { writes_null = true }
 
-pub fn Revision.entered_tallies(self) -> List<Tally> { @tallies.map(tested => tested.tally.value) }
-
 // Who entered or confirmed the revision with this number.
 data Signed is Row { number: Int, by: Signature }
 data TallyRow is Row { booth_id: Int, revision: Int, tally: Tally }
