@@ -7,6 +7,7 @@ import server/verbs { Verbs }
 import ./access
 import ./booths { Booth }
 import ./explanations { BallotBox, Explanation }
+import ./recounts { Recount }
 import ./revisions { Revision }
 import ./status { Status }
 
@@ -16,7 +17,15 @@ pub fn add_routes(edit router: http.Router<Text>) {
 
 data Suggestion is Json { message: Text, explanation: Flat<Explanation> }
 
-data Report { booth: Booth, status: Status, revision: Revision?, explanations: List<Suggestion> }
+data Report {
+  booth: Booth,
+  status: Status,
+  recount_first: Recount?,
+  recount_next: List<Recount>,
+  explanations: List<Suggestion>,
+  revision: Revision?,
+}
+
 Report is Json { writes_null = true }
 
 fn show_report(_: SignedIn<Text>, edit tx: Tx, booth_id: Int) -> Report {
@@ -28,14 +37,18 @@ fn show_report(_: SignedIn<Text>, edit tx: Tx, booth_id: Int) -> Report {
   own = boxes.filter(box => box.booth_id == booth_id)
   nearby = boxes.filter(box => box.booth_id != booth_id)
   found = explanations.explain(own, nearby)
+  piles = recounts.in_order(own, found)
+
   Report {
     booth,
     status: status.of(own.map(box => box.tally), is_confirmed),
-    revision,
+    recount_first: piles.first(),
+    recount_next: piles[min(1, piles.size)..],
     explanations: found.map(each => Suggestion {
       message: each.message(),
       explanation: Flat(each),
     }),
+    revision,
   }
 }
 

@@ -28,6 +28,7 @@ test "a booth is accounted for once its latest totals balance, are sorted and ar
     confirmed = confirm(beto, booth, 2)
     seen = add_observer("Olga").get("/booths/{booth}/report")
     expect seen.text_at("status") == "accounted_for" and seen.json_at("revision") == confirmed.body
+    expect seen.json_at("recount_first") == "null" and seen.json_at("recount_next") == "[]"
 
     _ = enter(ana, booth, 2, sheet())
     expect report(booth).text_at("status") == "awaiting_confirmation"
@@ -58,6 +59,8 @@ test "swapped digits are suggested, and no count changes" {
       == "The senate papers canceled may be 338 and not 383, with two digits swapped."
     expect seen.int_at("explanations.0.what_if.box.tally.totals.canceled") == 383
     expect seen.int_at("explanations.0.what_if.would_be.canceled") == 338
+    expect seen.json_at("recount_first") == `{"election":"senate","pile":"canceled"}`
+    expect seen.text_at("recount_next.0.pile") == "received"
 
     expect seen.text_at("status") == "mismatch" and seen.json_at("revision") == entered.body
     expect test_db.rows("select * from tally order by election") == before
