@@ -1,4 +1,4 @@
-import ./papers { sorted, totals, unsorted }
+import ./papers { Election, sorted, totals, unsorted }
 
 pub fn at_booth(booth_id: Int, tally: Tally) -> BallotBox {
   BallotBox { booth_id, booth_name: "Booth {booth_id}", revision: 1, tally }
@@ -93,4 +93,80 @@ test "every box that could have the papers is offered, the booth's own first" {
     "2 papers for senate from Booth 1 may have been dropped in the mayor box of Booth 1.",
     "2 papers for senate from Booth 1 may have been dropped in the senate box of Booth 2.",
   ]
+}
+
+// ## A plain version
+// It tries every slip that the README describes on every box, and keeps those that end in balance.
+
+// Each box that a slip touches, with its totals once the slip is undone.
+type Undone = List<WhatIf>
+
+fn plainly_balances(t: Totals) -> Bool {
+  t.received - t.canceled == t.handed_out and t.found == t.handed_out
+}
+
+fn every_slip(box: BallotBox, site: [BallotBox]) -> List<Undone> {
+  entered = box.tally.totals
+  var slips = List<Undone>()
+  for pile in Pile.all {
+    for count in digits.swaps_of(entered.count(pile)) {
+      slips.push([WhatIf { box, would_be: entered.replacing(pile, count) }])
+    }
+
+    for other in Pile.all.filter(other => Int(other) > Int(pile)) {
+      half_done = entered.replacing(pile, entered.count(other))
+      slips.push([WhatIf { box, would_be: half_done.replacing(other, entered.count(pile)) }])
+    }
+  }
+
+  for over in site {
+    (same_booth, same_election) =
+      (over.booth_id == box.booth_id, over.tally.election == box.tally.election)
+    if same_booth == same_election or (same_booth and over.tally.is_sorted) { continue }
+    held = over.tally.totals
+    for moved in 1..=held.found {
+      slips.push([
+        WhatIf { box, would_be: Totals { ..entered, found: entered.found + moved } },
+        WhatIf { box: over, would_be: Totals { ..held, found: held.found - moved } },
+      ])
+    }
+  }
+
+  slips
+}
+
+// Boxes that nearly balance, so that gaps often match.
+type Small = Int where 0 <= it <= 21
+type Gap = exact | one_short | one_over | nine_over
+data Drawn { voted: Small, unused: Small, gap: Gap, off_in: Pile?, is_sorted: Bool }
+
+fn Drawn.tally(self, election: Election) -> Tally {
+  truth = totals(@voted + @unused + 1, @voted + 1, @unused, @voted + 1)
+  pile = @off_in else :found
+  count = truth.count(pile) + match @gap {
+    :exact => 0
+    :one_short => -1
+    :one_over => 1
+    :nine_over => 9
+  }
+
+  Tally { election, totals: truth.replacing(pile, count.abs()), is_sorted: @is_sorted }
+}
+
+test "a site's explanations are just those of the plain version" (drawn: [Drawn; 6]) {
+  site = List.filled_by(6, i => at_booth(1 + i / 2, drawn[i].tally(["mayor", "senate"][i % 2])))
+  expected = site.flat_map(box => every_slip(box, site)).filter(slip => {
+    slip.any(one => one.box.booth_id == 1)
+      and slip.all(
+        one => plainly_balances(one.would_be) and not plainly_balances(one.box.tally.totals)
+      )
+  })
+
+  offered: List<Undone> = explain(site[..2], site[2..]).map(explanation => match explanation {
+    :wrong_box(slip) => [slip.short, slip.over]
+    :swapped_totals(slip) => [slip.what_if]
+    :swapped_digits(slip) => [slip.what_if]
+  })
+
+  expect offered.size == expected.size and expected.all(slip => offered.has(slip))
 }

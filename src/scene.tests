@@ -66,3 +66,7 @@ pub fn enter(client: TestClient, booth_id: Int, replaces: Int, tallies: List<Tal
 pub fn confirm(client: TestClient, booth_id: Int, number: Int) -> Reply {
   client.post("/booths/{booth_id}/revisions/{number}/confirmation", "")
 }
+
+pub fn add_staff(name: Str) -> TestClient {
+  add_account(name, json.object().put("name", name).put("role", "staff").finish())
+}

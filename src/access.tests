@@ -1,0 +1,41 @@
+import keys { KeyChecks }
+import server/access_test { Customer }
+import server/scenarios
+import server/test_db
+import ./scene {
+  add_booth, add_observer, add_official, add_site, add_staff, admin, confirm, enter, sheet,
+  with_server,
+}
+
+with scenarios
+with Keys, KeyChecks = scene.fake_keys()
+
+fn set_up_booth(name: Str) -> Customer {
+  booth = add_booth(add_site(), name)
+  (first, second) = (add_official("{name} 1", booth), add_official("{name} 2", booth))
+  (observer, staff) = (add_observer("{name} 3"), add_staff("{name} 4"))
+  _ = enter(first, booth, 0, sheet())
+  _ = confirm(second, booth, 1)
+  _ = enter(second, booth, 1, sheet())
+
+  Customer {
+    people: [first, second, observer],
+    staff: [admin(), staff],
+    staff_only: ["POST /sites", "POST /booths", "/accounts/*"],
+    refused: [(observer, "POST PUT PATCH DELETE /*")],
+    never_changes: [
+      ([observer, admin()], "select * from revision"),
+      ([observer, admin()], "select * from confirmation"),
+      ([first, second, observer], "select id, name, role, booth_id, token_hash::text from account"),
+    ],
+  }
+}
+
+// This finds each route by itself, including any that's added later.
+test "no route lets one booth's officials write for another, or an observer write at all" {
+  set_time_limit(5m)
+  access_test.run(with_server, set_up_booth, read_rows: test_db.rows, [
+    :shared("GET /sites"),
+    :shared("GET /booths/*"),
+  ])
+}
