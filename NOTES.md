@@ -27,3 +27,22 @@
 6. Nothing about a voter or a choice is recorded.
 7. While something doesn't balance, we're told a pile to recount, of an election that doesn't
    balance at our own booth.
+
+## Other rules
+- An explanation is one slip that would make its elections meet both balances. So an election with
+  two separate slips gets recount advice, but no explanation until one is mended.
+- Swapped digits needn't be adjacent, and a leading zero counts, as when 102 is written 012.
+- Every explanation that fits is listed, even if they compete. Wrong boxes come first (the booth's
+  own, then its neighbors'), then swapped totals, then swapped digits.
+- Recounts follow the explanations, and then go from the widest gap down. For a wrong box, the box
+  with too many papers is first. Recounting `received` means checking the delivery record and stubs,
+  and `handed_out` the marks on the voter list.
+- A report uses its neighbors' latest totals, confirmed or not, so its explanations can change when
+  they enter theirs. Its status never depends on a neighbor. Explanations aren't kept with revisions.
+- Booths at a site share an election if they give it the same code: 1 to 40 of a-z, 0-9 and `_`.
+- A confirmed booth can still enter a new revision, which needs a confirmation of its own. A revision
+  is confirmed once at most, and not after it's been replaced.
+- Sites, booths and accounts can't be edited or deleted. To shut someone out, staff replace their
+  token and don't hand out the new one. The admin's own token changes only with `ADMIN_TOKEN`.
+- Limits: a count is 0 to 999,999, and a name has up to 100 characters. A site has up to 100 booths,
+  with different names, and a booth up to 20 elections and 1,000 revisions. A page has up to 100 items.
