@@ -30,9 +30,7 @@ pub fn in_order(own: [BallotBox], found: [Explanation]) -> List<Recount> {
   for at, box in widest_first {
     invariant at == 0 or not recounts.is_empty()
 
-    for done, pile in suspects(box.tally.totals) {
-      invariant done == 0 or not recounts.is_empty()
-
+    for pile in suspects(box.tally.totals) {
       recounts.push_unique(Recount { election: box.tally.election, pile })
     }
   }
