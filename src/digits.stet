@@ -1,10 +1,9 @@
 // Slips in writing a count down.
-import arrays
 import ./papers { Count }
 
 const place_values = [1, 10, 100, 1_000, 10_000, 100_000]
 
-fn digits_of(count: Count) -> [Int; 6] { arrays.map(place_values, value => count / value % 10) }
+fn digits_of(count: Count) -> List<Int> { place_values.map(value => count / value % 10) }
 
 // Whether exchanging two different digits of one count gives the other. They needn't be adjacent,
 // and a leading zero is a digit, since a booth's form has 12 as 012.
