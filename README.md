@@ -78,7 +78,7 @@ Proved, for any totals that the rules are given:
 
 Checked by the database at every write: revisions and confirmations are never updated or deleted, a
 revision has exactly its booth's elections, and it's entered and confirmed by two different accounts
-of that booth. A report runs in a read-only transaction, so it can't change a count.
+of that booth. The compiler checks that a report only reads, so it can't change a count.
 
 Only tested: loading the right totals and confirmation for those rules, and writing their answers
 out; what counts as swapped digits or a neighboring box; that no explanation is missed (against a

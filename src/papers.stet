@@ -29,6 +29,14 @@ pub fn Totals.count(self, pile: Pile) -> Count {
   }
 }
 
+// The claims about explanations read totals through `count`, so it mustn't confuse two piles.
+claim every totals: Totals {
+  totals.count(:received) == totals.received
+    and totals.count(:handed_out) == totals.handed_out
+    and totals.count(:canceled) == totals.canceled
+    and totals.count(:found) == totals.found
+}
+
 // Returns a copy in which `pile` has that count.
 pub fn Totals.replacing(self, pile: Pile, count: Count) -> Totals {
   claim every each: Pile {
