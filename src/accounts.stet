@@ -47,6 +47,10 @@ fn show_own_account(caller: SignedIn<Text>) -> Account {
 
 // The account's last token stops working.
 fn replace_token(staff: Staff<Text>, edit tx: Tx, id: Int) -> http.Response {
+  if id == access.admin_id {
+    fail error.forbidden("the admin's token is set by ADMIN_TOKEN", code: "admin_token")
+  }
+
   token = auth.new_token()
   tx.must_change(
     "update {access.accounts_for_staff(staff)} set token_hash = {token.hash} where id = {id}"

@@ -1,6 +1,8 @@
 import keys { KeyChecks }
 import server/scenarios
-import ./scene { add_booth, add_observer, add_official, add_site, admin, with_server, with_token }
+import ./scene {
+  add_booth, add_observer, add_official, add_site, add_staff, admin, with_server, with_token,
+}
 
 with scenarios
 with Keys, KeyChecks = scene.fake_keys()
@@ -16,6 +18,17 @@ test "a token says who you are and where you serve, until it's replaced" {
     expect admin().post("/accounts/2/token", "").status() == 201
     expect ana.get("/me").status() == 401
     expect admin().post("/accounts/99/token", "").status() == 404
+  })
+}
+
+test "nobody is issued a token for the admin" {
+  with_server(() => {
+    for client in [add_staff("Saúl"), admin()] {
+      refused = client.post("/accounts/1/token", "")
+      expect refused.status() == 403 and refused.text_at("code") == "admin_token"
+    }
+
+    expect admin().get("/me").body == `{"id":1,"name":"admin","role":"staff"}`
   })
 }
 

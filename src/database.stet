@@ -106,5 +106,15 @@ pub Migrations is db.Schema {
           <> (select entered_by from revision where booth_id = new.booth_id and number = new.revision)
         """,
     ),
+
+    // Only ADMIN_TOKEN signs in as the admin. This also ends any token that was issued for it.
+    db.step(
+      "admin_has_no_stored_token",
+      """
+        update account set token_hash = null where id = 1;
+        alter table account
+          add constraint admin_has_no_stored_token check (id <> 1 or token_hash is null)
+        """,
+    ),
   ]
 }

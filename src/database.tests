@@ -3,7 +3,10 @@ import keys { KeyChecks }
 import sql
 import server/scenarios
 import server/test_db
-import ./scene { add_booth, add_official, add_site, confirm, enter, sheet, with_server }
+import ./main
+import ./scene {
+  add_booth, add_official, add_site, admin, confirm, enter, sheet, with_server, with_token,
+}
 
 with scenarios
 with Keys, KeyChecks = scene.fake_keys()
@@ -54,5 +57,21 @@ test "a revision has just its booth's elections, and is signed by two of its off
     expect outcome("insert into confirmation values (1, 2, 2)").contains("second_official")
     expect outcome("insert into confirmation values (1, 2, 4)").contains("confirmed_at_own_booth")
     expect outcome("insert into confirmation values (1, 2, 3)") == "saved"
+  })
+}
+
+// An older build let staff issue one.
+test "a stored token for the admin ends with the upgrade, and no other can be stored" {
+  older_rows: List<Sql> = [
+    "update account set token_hash = sha256('for the admin')",
+    "insert into account (name, role, token_hash) values ('Saúl', 'staff', sha256('for Saul'))",
+  ]
+
+  test_db.run(main.main, Migrations.steps[..16], inserts: older_rows, () => {
+    expect with_token("Saúl", "for the admin").get("/me").status() == 401
+    expect with_token("Saúl", "for Saul").get("/me").text_at("name") == "Saúl"
+    expect admin().get("/me").text_at("name") == "admin"
+    expect outcome("update account set token_hash = sha256('again') where id = 1")
+      .contains("admin_has_no_stored_token")
   })
 }
