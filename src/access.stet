@@ -5,7 +5,7 @@ import keys
 import sql { Row }
 import server/auth
 import server/db { Tx }
-import server/http { SignedIn, Staff }
+import server/http { SignedIn }
 import server/row_ids
 import server/tables
 import server/verbs
@@ -20,22 +20,53 @@ pub Role is Row
 // A migration adds this account, which is staff.
 pub const admin_id = 1
 
+// Who signed in, and by which stored token. The admin has none.
+pub type Login { account_id: Int, token_hash: [u8; 32]? }
+
 data TokenOwner is Row { id: Int, role: Role }
 
 // The admin's token is a setting. Every other is stored, as its hash.
-pub fn sign_in(request: http.SignInRequest, admin_token: keys.Key) -> auth.SignIn<Text> {
+pub fn sign_in(request: http.SignInRequest, admin_token: keys.Key) -> auth.SignIn<Login> {
   proof = auth.verify_key("ADMIN_TOKEN", request.bearer(), admin_token) catch e {
     return auth.key_unavailable(e)
   }
 
   if proof is not none {
-    return auth.by_proof_lookup(proof, _ => :found("{admin_id}", Int(Role.staff)))
+    admin = Login { account_id: admin_id, token_hash: none }
+    return auth.by_proof_lookup_with_id(proof, _ => :found(admin, Int(Role.staff)), account_id)
   }
 
-  auth.by_hash(request.bearer(), hash => {
-    owner = Accounts.whole().find_by_token<TokenOwner>("token_hash", hash) else return :unknown
-    :found("{owner.id}", Int(owner.role))
-  })
+  auth.by_hash_with_id(request.bearer(), find_login, account_id)
+}
+
+fn find_login(take hash: [u8; 32]) -> auth.LookupResult<Login> {
+  owner = Accounts.whole().find_by_token<TokenOwner>("token_hash", hash) else return :unknown
+  :found(Login { account_id: owner.id, token_hash: hash }, Int(owner.role))
+}
+
+fn account_id(login: Login) -> Text { "{login.account_id}" }
+
+data Assignment is Row { booth_id: Int? }
+
+// Signing in comes before the transaction, and the token may have been replaced since. So every
+// caller who can write is admitted through this.
+fn current_assignment(edit tx: Tx, by: SignedIn<Login>) -> Assignment {
+  tx.one<Assignment>("""
+    select booth_id from {own_account(by)} where token_hash is not distinct from {by.id.token_hash}
+    """)
+    else fail error.new(401, code: "token_replaced")
+}
+
+// Staff set up sites, booths and accounts.
+pub check Staff {}
+
+pub Staff is verbs.Caller<Login> {
+  checks = ["staff"]
+  role = Int(Role.staff)
+  fn admit(take by: SignedIn<Login>, _: (), edit tx: Tx) -> Staff {
+    _ = current_assignment(edit tx, by)
+    Staff {}
+  }
 }
 
 // An official of the booth that the path names. Staff aren't officials.
@@ -43,12 +74,14 @@ pub check Official { pub readonly id: Int, pub readonly booth_id: Int }
 
 data AtBooth { booth_id: Int }
 
-pub Official is verbs.Caller<Text> {
+pub Official is verbs.Caller<Login> {
   checks = ["official of the booth"]
-  fn admit(take by: SignedIn<Text>, given: AtBooth, edit tx: Tx) -> Official {
-    id = tx.one<Int>("select id from {own_account(by)} where booth_id = {given.booth_id}")
-      else fail error.forbidden("only this booth's officials may do that")
-    Official { id, booth_id: given.booth_id }
+  fn admit(take by: SignedIn<Login>, given: AtBooth, edit tx: Tx) -> Official {
+    if current_assignment(edit tx, by).booth_id != given.booth_id {
+      fail error.forbidden("only this booth's officials may do that")
+    }
+
+    Official { id: by.id.account_id, booth_id: given.booth_id }
   }
 }
 
@@ -64,7 +97,7 @@ pub Sites is row_ids.Table {
 }
 
 pub fn sites() -> sql.Rows<Sites> { Sites.rows().read_only() }
-pub fn sites_for_staff(_: Staff<Text>) -> sql.Writable<Sites, sql.Everyone> { Sites.rows() }
+pub fn sites_for_staff(_: Staff) -> sql.Writable<Sites, sql.Everyone> { Sites.rows() }
 
 pub type Booths {}
 
@@ -79,7 +112,7 @@ pub Booths is row_ids.Table {
 }
 
 pub fn booths() -> sql.Rows<Booths> { Booths.rows().read_only() }
-pub fn booths_for_staff(_: Staff<Text>) -> sql.Writable<Booths, sql.Everyone> { Booths.rows() }
+pub fn booths_for_staff(_: Staff) -> sql.Writable<Booths, sql.Everyone> { Booths.rows() }
 
 pub type Accounts {}
 
@@ -93,14 +126,11 @@ pub Accounts is row_ids.Table {
   fn column() -> row_ids.Column { Accounts.whole().ids_in("id") }
 }
 
-pub fn own_account(caller: SignedIn<Text>) -> sql.Rows<Accounts> {
-  id = caller.id.to_int() else panic("sign_in only gives out accounts' ids")
-  Accounts.rows().where("id = {id}").read_only()
+pub fn own_account(caller: SignedIn<Login>) -> sql.Rows<Accounts> {
+  Accounts.rows().where("id = {caller.id.account_id}").read_only()
 }
 
-pub fn accounts_for_staff(_: Staff<Text>) -> sql.Writable<Accounts, sql.Everyone> {
-  Accounts.rows()
-}
+pub fn accounts_for_staff(_: Staff) -> sql.Writable<Accounts, sql.Everyone> { Accounts.rows() }
 
 pub data AccountName is Row { id: Int, name: Text }
 

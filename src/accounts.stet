@@ -4,15 +4,15 @@ import json { Json }
 import sql { Row }
 import server/auth
 import server/db { Page, Tx }
-import server/http { Created, SignedIn, Staff }
+import server/http { Created, SignedIn }
 import server/row
 import server/row_ids { Id }
 import server/verbs { Verbs }
-import ./access { Accounts, Role }
+import ./access { Accounts, Login, Role, Staff }
 import ./booths
 import ./sites { Name, Paging }
 
-pub fn add_routes(edit router: http.Router<Text>) {
+pub fn add_routes(edit router: http.Router<Login>) {
   router.change("POST /accounts", add_account)
   router.read("GET /accounts", list_accounts)
   router.read("GET /me", show_own_account)
@@ -24,7 +24,7 @@ pub fn add_routes(edit router: http.Router<Text>) {
 data NewAccount is Json { name: Name, role: Role, booth_id: Int? = none }
 data Account is Json, Row { id: Id<Accounts>, name: Text, role: Role, booth_id: Int? }
 
-fn add_account(staff: Staff<Text>, edit tx: Tx, new: NewAccount) -> Created<Account> {
+fn add_account(staff: Staff, edit tx: Tx, new: NewAccount) -> Created<Account> {
   if (new.role is :official) != (new.booth_id is not none) {
     fail error.bad_request("an official needs a booth_id, and nobody else may have one")
   }
@@ -37,16 +37,16 @@ fn add_account(staff: Staff<Text>, edit tx: Tx, new: NewAccount) -> Created<Acco
   Created(row.required(added))
 }
 
-fn list_accounts(staff: Staff<Text>, paging: Paging) -> Page<Account> {
+fn list_accounts(staff: Staff, paging: Paging) -> Page<Account> {
   db.page<Account>(access.accounts_for_staff(staff), "id", paging.page())
 }
 
-fn show_own_account(caller: SignedIn<Text>) -> Account {
+fn show_own_account(caller: SignedIn<Login>) -> Account {
   row.required(db.one<Account>("select * from {access.own_account(caller)}"))
 }
 
 // The account's last token stops working.
-fn replace_token(staff: Staff<Text>, edit tx: Tx, id: Int) -> http.Response {
+fn replace_token(staff: Staff, edit tx: Tx, id: Int) -> http.Response {
   if id == access.admin_id {
     fail error.forbidden("the admin's token is set by ADMIN_TOKEN", code: "admin_token")
   }

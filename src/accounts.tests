@@ -1,7 +1,9 @@
 import keys { KeyChecks }
-import server/scenarios
+import tasks
+import server/scenarios { Reply, wait }
 import ./scene {
-  add_booth, add_observer, add_official, add_site, add_staff, admin, with_server, with_token,
+  add_booth, add_observer, add_official, add_site, add_staff, admin, enter, sheet, with_server,
+  with_token,
 }
 
 with scenarios
@@ -18,6 +20,46 @@ test "a token says who you are and where you serve, until it's replaced" {
     expect admin().post("/accounts/2/token", "").status() == 201
     expect ana.get("/me").status() == 401
     expect admin().post("/accounts/99/token", "").status() == 404
+  })
+}
+
+// Replaces an account's token while `send` is still sending a request that began with the old one.
+fn shut_out_during(account_id: Int, send: concurrent fn() -> Reply) -> Reply {
+  replies = tasks.map_index(2, i => {
+    if i == 0 { return send() }
+    wait(500ms)
+    admin().post("/accounts/{account_id}/token", "")
+  })
+
+  expect replies[1].status() == 201
+  replies[0]
+}
+
+test "a write that's under way when its token is replaced isn't saved" {
+  with_server(() => {
+    booth = add_booth(add_site())
+    ana = add_official("Ana", booth).with_slow_body(2s)
+    expect shut_out_during(2, () => enter(ana, booth, 0, sheet())).status() == 401
+    expect admin().get("/booths/{booth}/revisions").int_at("items.size") == 0
+
+    // Otherwise staff could let themselves back in.
+    saul = add_staff("Saúl").with_slow_body(2s)
+    expect shut_out_during(3, () => saul.post("/accounts/3/token", `{    }`)).status() == 401
+  })
+}
+
+test "staff who renew their own token just as it's replaced are still shut out" {
+  with_server(() => {
+    clients = [add_staff("Saúl"), admin()]
+    replies = simulate(only: [], () => {
+      tasks.map_index(2, i => clients[i].post("/accounts/2/token", ""))
+    })
+
+    expect with_token("admin's choice", replies[1].text_at("token")).get("/me").status() == 200
+    expect clients[0].get("/me").status() == 401
+    if replies[0].status() != 401 {
+      expect with_token("Saúl", replies[0].text_at("token")).get("/me").status() == 401
+    }
   })
 }
 

@@ -3,15 +3,15 @@ import error
 import json { Json }
 import sql { Row }
 import server/db { Page, Tx }
-import server/http { Created, SignedIn, Staff }
+import server/http { Created, SignedIn }
 import server/row
 import server/row_ids { Id }
 import server/verbs { Verbs }
-import ./access { Booths }
+import ./access { Booths, Login, Staff }
 import ./papers { Election }
 import ./sites { Name, Paging }
 
-pub fn add_routes(edit router: http.Router<Text>) {
+pub fn add_routes(edit router: http.Router<Login>) {
   router.change("POST /booths", add_booth)
   router.read("GET /booths", list_booths)
   router.query("GET /booths/:booth_id", show_booth)
@@ -31,7 +31,7 @@ pub data Booth is Json, Row { id: Id<Booths>, site_id: Int, name: Text, election
 // Fails with 404 if there's no such booth.
 pub fn find(edit tx: Tx, id: Int) -> Booth { error.found(tx.find<Booth>(access.booths(), id)) }
 
-fn add_booth(staff: Staff<Text>, edit tx: Tx, new: NewBooth) -> Created<Booth> {
+fn add_booth(staff: Staff, edit tx: Tx, new: NewBooth) -> Created<Booth> {
   _ = sites.find(edit tx, new.site_id)
   booths = access.booths_for_staff(staff)
   count = row.required(tx.one<Int>("select count(*) from {booths} where site_id = {new.site_id}"))
@@ -47,10 +47,10 @@ fn add_booth(staff: Staff<Text>, edit tx: Tx, new: NewBooth) -> Created<Booth> {
 
 data Filter is http.Query { site_id: Int? = none }
 
-fn list_booths(_: SignedIn<Text>, filter: Filter, paging: Paging) -> Page<Booth> {
+fn list_booths(_: SignedIn<Login>, filter: Filter, paging: Paging) -> Page<Booth> {
   var rows = access.booths()
   if filter.site_id is some(site_id) { rows = rows.where("site_id = {site_id}") }
   db.page<Booth>(rows, "id", paging.page())
 }
 
-fn show_booth(_: SignedIn<Text>, edit tx: Tx, booth_id: Int) -> Booth { find(edit tx, booth_id) }
+fn show_booth(_: SignedIn<Login>, edit tx: Tx, booth_id: Int) -> Booth { find(edit tx, booth_id) }

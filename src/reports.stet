@@ -4,14 +4,14 @@ import json { Json }
 import server/db { Tx }
 import server/http { SignedIn }
 import server/verbs { Verbs }
-import ./access
+import ./access { Login }
 import ./booths { Booth }
 import ./explanations { BallotBox, Explanation }
 import ./recounts { Recount }
 import ./revisions { Revision }
 import ./status { Status }
 
-pub fn add_routes(edit router: http.Router<Text>) {
+pub fn add_routes(edit router: http.Router<Login>) {
   router.query("GET /booths/:booth_id/report", show_report)
 }
 
@@ -28,7 +28,7 @@ data Report {
 
 Report is Json { writes_null = true }
 
-fn show_report(_: SignedIn<Text>, edit tx: Tx, booth_id: Int) -> Report {
+fn show_report(_: SignedIn<Login>, edit tx: Tx, booth_id: Int) -> Report {
   booth = booths.find(edit tx, booth_id)
   revision = revisions.find(edit tx, booth_id, revisions.latest_number(edit tx, booth_id))
   is_confirmed = revision is some(latest) and latest.confirmed is not none

@@ -8,12 +8,12 @@ import server/db { Page, Tx }
 import server/http { Created, SignedIn }
 import server/row
 import server/verbs { Verbs }
-import ./access { Official }
+import ./access { Login, Official }
 import ./booths
 import ./papers { Tally }
 import ./sites { Paging }
 
-pub fn add_routes(edit router: http.Router<Text>) {
+pub fn add_routes(edit router: http.Router<Login>) {
   router.change_then("POST /booths/:booth_id/revisions", enter, show_saved)
   router.change_then("POST /booths/:booth_id/revisions/:number/confirmation", confirm, show_saved)
   router.query("GET /booths/:booth_id/revisions", list_revisions)
@@ -92,13 +92,18 @@ pub fn latest_number(edit tx: Tx, booth_id: Int) -> Int {
     else 0
 }
 
-fn list_revisions(_: SignedIn<Text>, edit tx: Tx, booth_id: Int, paging: Paging) -> Page<Revision> {
+fn list_revisions(
+  _: SignedIn<Login>,
+  edit tx: Tx,
+  booth_id: Int,
+  paging: Paging,
+) -> Page<Revision> {
   _ = booths.find(edit tx, booth_id)
   page = tx.page<Signed>(entries(booth_id), "number", paging.page())
   Page { items: load(edit tx, booth_id, page.items), next: page.next }
 }
 
-fn show_revision(_: SignedIn<Text>, edit tx: Tx, booth_id: Int, number: Int) -> Revision {
+fn show_revision(_: SignedIn<Login>, edit tx: Tx, booth_id: Int, number: Int) -> Revision {
   error.found(find(edit tx, booth_id, number))
 }
 

@@ -3,14 +3,14 @@ import error
 import json { Json }
 import sql { Row }
 import server/db { Page, Tx }
-import server/http { Created, SignedIn, Staff }
+import server/http { Created, SignedIn }
 import server/owned
 import server/row
 import server/row_ids { Id }
 import server/verbs { Verbs }
-import ./access { Sites }
+import ./access { Login, Sites, Staff }
 
-pub fn add_routes(edit router: http.Router<Text>) {
+pub fn add_routes(edit router: http.Router<Login>) {
   router.change("POST /sites", add_site)
   router.read("GET /sites", list_sites)
 }
@@ -27,12 +27,12 @@ pub data Site is Json, Row { id: Id<Sites>, name: Text }
 // Fails with 404 if there's no such site.
 pub fn find(edit tx: Tx, id: Int) -> Site { error.found(tx.find<Site>(access.sites(), id)) }
 
-fn add_site(staff: Staff<Text>, edit tx: Tx, new: NewSite) -> Created<Site> {
+fn add_site(staff: Staff, edit tx: Tx, new: NewSite) -> Created<Site> {
   sites = access.sites_for_staff(staff)
   added = tx.execute_one<Site>("insert into {sites} (name) values ({new.name}) returning *")
   Created(row.required(added))
 }
 
-fn list_sites(_: SignedIn<Text>, paging: Paging) -> Page<Site> {
+fn list_sites(_: SignedIn<Login>, paging: Paging) -> Page<Site> {
   db.page<Site>(access.sites(), "id", paging.page())
 }
