@@ -142,8 +142,19 @@ fn enter(official: Official, edit tx: Tx, new: NewRevision) -> Saved {
   http.Noted { note: (), reply: number }
 }
 
+data NoFields is Json {}
+
+// Whoever sent totals here would think that they had confirmed those, and not the ones entered.
+fn require_empty(body: http.Body) {
+  if body.bytes.is_empty() { return }
+  _ = json.decode_strict<NoFields>(body.bytes) catch _ {
+    fail error.bad_request("a confirmation's body has to be empty, or \{\}", code: "not_empty")
+  }
+}
+
 // Totals that don't balance can be confirmed too, since they may be the truth.
-fn confirm(official: Official, edit tx: Tx, number: Int) -> Saved {
+fn confirm(official: Official, edit tx: Tx, number: Int, body: http.Body) -> Saved {
+  require_empty(body)
   booth_id = official.booth_id
   revision = error.found(find(edit tx, booth_id, number))
   if revision.entered.official_id == official.id {

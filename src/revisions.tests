@@ -103,6 +103,32 @@ test "only a second official of the booth confirms its totals" {
   })
 }
 
+test "a confirmation that carries totals, or anything else, is refused" {
+  with_server(() => {
+    booth = add_booth(add_site())
+    (ana, beto) = (add_official("Ana", booth), add_official("Beto", booth))
+    entered = scene.enter(ana, booth, 0, sheet())
+    path = "/booths/{booth}/revisions/1"
+    other_totals = json.object().put("tallies", sheet(senate: totals(750, 400, 350, 400))).finish()
+    for body in [
+      other_totals,
+      `{"voter":"Juan"}`,
+      `{"voter":null}`,
+      `{} {}`,
+      "[]",
+      "null",
+      "Juan",
+    ] {
+      refused = beto.post("{path}/confirmation", body)
+      expect refused.status() == 400 and refused.text_at("code") == "not_empty"
+    }
+
+    expect beto.post("{path}/confirmation", "voter=Juan", :form).status() == 400
+    expect beto.get(path).body == entered.body
+    expect beto.post("{path}/confirmation", `{ }`).text_at("confirmed.name") == "Beto"
+  })
+}
+
 test "a confirmation stays with its revision, and doesn't pass to the next" {
   with_server(() => {
     booth = add_booth(add_site())
