@@ -116,5 +116,31 @@ pub Migrations is db.Schema {
           add constraint admin_has_no_stored_token check (id <> 1 or token_hash is null)
         """,
     ),
+
+    // A booth's revisions run 1, 2, 3, and only the last can gain a confirmation.
+    db_rules.on_insert(
+      "revision_follows_the_last",
+      "revision",
+      """
+        new.number = 1
+          or exists (select 1 from revision where booth_id = new.booth_id and number = new.number - 1)
+        """,
+    ),
+    db_rules.on_insert(
+      "confirmed_while_latest",
+      "confirmation",
+      "not exists (select 1 from revision where booth_id = new.booth_id and number > new.revision)",
+    ),
+
+    // Otherwise an old revision could gain an election, or come to show another signer's name.
+    db_rules.on_update("booth_is_final", "booth", "false"),
+    db_rules.on_update(
+      "only_a_token_is_replaced",
+      "account",
+      """
+        new.id = old.id and new.name = old.name and new.role = old.role
+          and new.booth_id is not distinct from old.booth_id
+        """,
+    ),
   ]
 }

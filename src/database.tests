@@ -45,6 +45,9 @@ test "history can't be changed or deleted" {
       with gone as (delete from tally where revision = 2) delete from revision where number = 2
       """)
       .contains("_is_kept")
+
+    expect outcome("truncate confirmation") != "saved" and outcome("truncate tally") != "saved"
+    expect test_db.rows("select 1 from tally union all select 1 from confirmation").size == 5
   })
 }
 
@@ -57,6 +60,43 @@ test "a revision has just its booth's elections, and is signed by two of its off
     expect outcome("insert into confirmation values (1, 2, 2)").contains("second_official")
     expect outcome("insert into confirmation values (1, 2, 4)").contains("confirmed_at_own_booth")
     expect outcome("insert into confirmation values (1, 2, 3)") == "saved"
+  })
+}
+
+// Adds a whole revision of Ana's at booth 1.
+fn add_revision(number: Int) -> Text {
+  outcome("""
+    with added as (insert into revision values (1, {number}, 2) returning number)
+    insert into tally
+    select 1, number, unnest(array['president', 'senate']), 0, 0, 0, 0, true from added
+    """)
+}
+
+test "revision numbers have no hole, and a replaced revision can't be confirmed" {
+  with_history(() => {
+    expect add_revision(4).contains("revision_follows_the_last")
+    expect add_revision(3) == "saved"
+    expect outcome("insert into confirmation values (1, 2, 3)").contains("confirmed_while_latest")
+    expect outcome("insert into confirmation values (1, 3, 3)") == "saved"
+
+    // Booth 1's numbers are no help to booth 2.
+    expect outcome("""
+      with added as (insert into revision values (2, 2, 4))
+      insert into tally select 2, 2, unnest(array['president', 'senate']), 0, 0, 0, 0, true
+      """)
+      .contains("revision_follows_the_last")
+  })
+}
+
+test "what a revision shows of its booth and its signers can't be changed" {
+  with_history(() => {
+    expect outcome("update booth set elections = elections || array['mayor']")
+      .contains("booth_is_final")
+    expect outcome("update account set name = 'Eva' where id = 2").contains("only_a_token")
+    expect outcome("update account set booth_id = 1 where id = 4").contains("only_a_token")
+    expect outcome("update account set role = 'observer' where id = 1").contains("only_a_token")
+    expect outcome("delete from account where id = 2").contains("entered_at_own_booth")
+    expect outcome("delete from account where id = 3").contains("confirmed_at_own_booth")
   })
 }
 

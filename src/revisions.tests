@@ -151,10 +151,10 @@ test "two confirmations and a recount at once confirm the old totals once at mos
     booth = add_booth(add_site())
     officials = ["Ana", "Beto", "Caro"].map(name => add_official(name, booth))
     _ = scene.enter(officials[0], booth, 0, sheet())
-    statuses = tasks.map_index(3, i => {
+    statuses = simulate(only: [], () => tasks.map_index(3, i => {
       if i > 0 { return scene.confirm(officials[i], booth, 1).status() }
       scene.enter(officials[0], booth, 1, sheet(senate: totals(750, 400, 350, 400))).status()
-    })
+    }))
 
     all = admin().get("/booths/{booth}/revisions")
     was_confirmed = all.json_at("items.0.confirmed") != "null"
