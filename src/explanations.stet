@@ -48,9 +48,19 @@ spec fn is_own_pair(a: BallotBox, b: BallotBox, own: [BallotBox], nearby: [Ballo
   (own.has(a) and (own.has(b) or nearby.has(b))) or (nearby.has(a) and own.has(b))
 }
 
-// One box gains just the papers that the other loses, and no other total differs.
+// A voter could have mistaken `over` for `short`: it's the same election's box at another booth, or
+// another election's at the same booth that nobody has looked through yet.
+spec fn is_neighbor(over: BallotBox, short: BallotBox) -> Bool {
+  (over.booth_id != short.booth_id and over.tally.election == short.tally.election)
+    or (over.booth_id == short.booth_id
+      and over.tally.election != short.tally.election
+      and not over.tally.is_sorted)
+}
+
+// One box gains just the papers that its neighbor loses, and no other total differs.
 spec fn is_move(slip: WrongBox) -> Bool {
   slip.papers > 0
+    and is_neighbor(slip.over.box, slip.short.box)
     and closes_gap(slip.short)
     and gains(slip.short, slip.papers)
     and closes_gap(slip.over)
@@ -84,7 +94,7 @@ spec fn is_total_swap(slip: SwappedTotals) -> Bool {
 spec fn is_digit_swap(slip: SwappedDigits) -> Bool {
   (entered, would_be) = (slip.what_if.box.tally.totals, slip.what_if.would_be)
   closes_gap(slip.what_if)
-    and digits.are_swapped(entered.count(slip.pile), would_be.count(slip.pile))
+    and digits.differ_by_swap(entered.count(slip.pile), would_be.count(slip.pile))
     and every pile: Pile {
       pile == slip.pile or would_be.count(pile) == entered.count(pile)
     }
