@@ -35,17 +35,22 @@ pub spec fn closes_gap(what_if: WhatIf) -> Bool {
 }
 
 // The explanation is about the booth's own boxes, closes their gap, and differs from what was
-// entered in just the way that it says.
+// entered in just the way that it says. Two swapped totals are named in the order of `Pile`.
 pub spec fn is_sound(explanation: Explanation, own: [BallotBox], nearby: [BallotBox]) -> Bool {
   match explanation {
     :wrong_box(slip) => is_own_pair(slip.short.box, slip.over.box, own, nearby) and is_move(slip)
-    :swapped_totals(slip) => own.has(slip.what_if.box) and is_total_swap(slip)
+    :swapped_totals(slip) =>
+      own.has(slip.what_if.box) and Int(slip.first) < Int(slip.second) and is_total_swap(slip)
     :swapped_digits(slip) => own.has(slip.what_if.box) and is_digit_swap(slip)
   }
 }
 
 spec fn is_own_pair(a: BallotBox, b: BallotBox, own: [BallotBox], nearby: [BallotBox]) -> Bool {
-  (own.has(a) and (own.has(b) or nearby.has(b))) or (nearby.has(a) and own.has(b))
+  (own.has(a) and own.has(b)) or is_split_pair(a, b, own, nearby)
+}
+
+spec fn is_split_pair(a: BallotBox, b: BallotBox, own: [BallotBox], nearby: [BallotBox]) -> Bool {
+  (own.has(a) and nearby.has(b)) or (nearby.has(a) and own.has(b))
 }
 
 // A voter could have mistaken `over` for `short`: it's the same election's box at another booth, or
@@ -109,35 +114,52 @@ pub fn explain(own: [BallotBox], nearby: [BallotBox]) -> List<Explanation> {
   claim every explanation in result { is_sound(explanation, own, nearby) }
   claim every explanation in result { not offsets_elections(explanation) }
 
-  var found = List<Explanation>()
-  for short in own {
-    for over in own {
-      if wrong_box(short, over) is some(slip) { found.push(:wrong_box(slip)) }
+  // None that fits is left out.
+  claim every explanation: Explanation {
+    if is_sound(explanation, own, nearby) { result.has(explanation) }
+  }
+
+  wrong_boxes_within(own) + wrong_boxes_between(own, nearby) + total_swaps(own) + digit_swaps(own)
+}
+
+fn wrong_boxes_within(own: [BallotBox]) -> List<Explanation> {
+  claim every slip: WrongBox {
+    if is_sound(:wrong_box(slip), own, []) { result.has(:wrong_box(slip)) }
+  }
+
+  own.flat_map(short => own.filter_map(over => :wrong_box(try wrong_box(short, over))))
+}
+
+// Of two boxes, only one can be the one that's short.
+fn wrong_boxes_between(own: [BallotBox], nearby: [BallotBox]) -> List<Explanation> {
+  claim every slip: WrongBox {
+    if is_split_pair(slip.short.box, slip.over.box, own, nearby) and is_move(slip) {
+      result.has(:wrong_box(slip))
     }
   }
 
-  for box in own {
-    for other in nearby {
-      if wrong_box(box, other) is some(slip) { found.push(:wrong_box(slip)) }
-      if wrong_box(other, box) is some(slip) { found.push(:wrong_box(slip)) }
-    }
+  own.flat_map(box => nearby.filter_map(other => {
+    :wrong_box(try (wrong_box(box, other) else wrong_box(other, box)))
+  }))
+}
+
+fn total_swaps(own: [BallotBox]) -> List<Explanation> {
+  claim every slip: SwappedTotals {
+    if is_sound(:swapped_totals(slip), own, []) { result.has(:swapped_totals(slip)) }
   }
 
-  for box in own {
-    for at, first in Pile.all {
-      for second in Pile.all[at + 1..] {
-        if swapped_totals(box, first, second) is some(slip) { found.push(:swapped_totals(slip)) }
-      }
-    }
+  own.flat_map(box => Pile.all.flat_map(first => {
+    later = Pile.all[Int(first) + 1..]
+    later.filter_map(second => :swapped_totals(try swapped_totals(box, first, second)))
+  }))
+}
+
+fn digit_swaps(own: [BallotBox]) -> List<Explanation> {
+  claim every slip: SwappedDigits {
+    if is_sound(:swapped_digits(slip), own, []) { result.has(:swapped_digits(slip)) }
   }
 
-  for box in own {
-    for pile in Pile.all {
-      if swapped_digits(box, pile) is some(slip) { found.push(:swapped_digits(slip)) }
-    }
-  }
-
-  found
+  own.flat_map(box => Pile.all.filter_map(pile => :swapped_digits(try swapped_digits(box, pile))))
 }
 
 fn what_if(box: BallotBox, would_be: Totals) -> WhatIf? {
@@ -160,6 +182,10 @@ fn wrong_box(short: BallotBox, over: BallotBox) -> WrongBox? {
       and not offsets_elections(:wrong_box(slip))
   }
 
+  claim every slip: WrongBox {
+    if slip.short.box == short and slip.over.box == over and is_move(slip) { result == slip }
+  }
+
   (lacking, extra) = (short.tally.totals, over.tally.totals)
   moved = extra.box_gap()
   if moved <= 0 or lacking.box_gap() != -moved or not could_hold_strays(over, short) { return none }
@@ -172,6 +198,14 @@ fn wrong_box(short: BallotBox, over: BallotBox) -> WrongBox? {
 
 fn swapped_totals(box: BallotBox, first: Pile, second: Pile) -> SwappedTotals? {
   claim if result is some(slip) { slip.what_if.box == box and is_total_swap(slip) }
+  claim every slip: SwappedTotals {
+    if slip.what_if.box == box
+        and slip.first == first
+        and slip.second == second
+        and is_total_swap(slip) {
+      result == slip
+    }
+  }
 
   entered = box.tally.totals
   would_be = entered.replacing(first, entered.count(second)).replacing(second, entered.count(first))
@@ -180,6 +214,9 @@ fn swapped_totals(box: BallotBox, first: Pile, second: Pile) -> SwappedTotals? {
 
 fn swapped_digits(box: BallotBox, pile: Pile) -> SwappedDigits? {
   claim if result is some(slip) { slip.what_if.box == box and is_digit_swap(slip) }
+  claim every slip: SwappedDigits {
+    if slip.what_if.box == box and slip.pile == pile and is_digit_swap(slip) { result == slip }
+  }
 
   // Only one count of this pile could balance the others.
   entered = box.tally.totals
