@@ -5,6 +5,33 @@ import ./papers { Election, Pile, Totals, adds_up }
 
 pub data Recount is Json { election: Election, pile: Pile }
 
+// ## What the order has to be
+
+// The recount is of that pile of the box, which is one of the booth's own and doesn't balance.
+spec fn is_of(recount: Recount, box: BallotBox, pile: Pile, own: [BallotBox]) -> Bool {
+  own.has(box)
+    and not adds_up(box.tally.totals)
+    and recount.election == box.tally.election
+    and recount.pile == pile
+}
+
+// The explanation says that this pile's total is wrong.
+spec fn points_to(explanation: Explanation, recount: Recount, own: [BallotBox]) -> Bool {
+  match explanation {
+    :wrong_box(slip) =>
+      is_of(recount, slip.over.box, :found, own) or is_of(recount, slip.short.box, :found, own)
+    :swapped_totals(slip) => is_of(recount, slip.what_if.box, slip.first, own)
+      or is_of(recount, slip.what_if.box, slip.second, own)
+    :swapped_digits(slip) => is_of(recount, slip.what_if.box, slip.pile, own)
+  }
+}
+
+spec fn is_explained(recount: Recount, own: [BallotBox], found: [Explanation]) -> Bool {
+  any explanation in found { points_to(explanation, recount, own) }
+}
+
+// ## Ordering
+
 // The piles that an explanation points to come first, in the order of `found`. Then come the other
 // suspects of each election that doesn't balance, from the widest gap down.
 pub fn in_order(own: [BallotBox], found: [Explanation]) -> List<Recount> {
@@ -15,27 +42,83 @@ pub fn in_order(own: [BallotBox], found: [Explanation]) -> List<Recount> {
     }
   }
 
-  unbalanced = own.filter(box => not box.tally.totals.is_balanced())
-  var recounts = List<Recount>()
-  for explanation in found {
-    for (box, pile) in piles_behind(explanation) {
-      // Another booth's box is for its own officials to recount.
-      if unbalanced.has(box) {
-        recounts.push_unique(Recount { election: box.tally.election, pile })
+  // The first pile is one that the first explanation points to.
+  claim every recount: Recount {
+    if found.size > 0 and points_to(found[0], recount, own) { points_to(found[0], result[0], own) }
+  }
+
+  // Every pile that an explanation points to is listed, ahead of all that none does.
+  claim every recount: Recount {
+    if is_explained(recount, own, found) { result.has(recount) }
+  }
+
+  claim every later in 0..result.size {
+    every earlier in 0..later {
+      if is_explained(result[later], own, found) { is_explained(result[earlier], own, found) }
+    }
+  }
+
+  // Officials who go through the list can't miss a single miscount.
+  claim every box in own {
+    every pile: Pile, count: papers.Count {
+      if not adds_up(box.tally.totals) and adds_up(box.tally.totals.replacing(pile, count)) {
+        result.has(Recount { election: box.tally.election, pile })
       }
     }
   }
 
-  widest_first = unbalanced.sorted_by(box => -widest_gap(box.tally.totals))
-  for at, box in widest_first {
-    invariant at == 0 or not recounts.is_empty()
+  var recounts = List<Recount>()
+  add_new(edit recounts, explained_piles(own, found))
+  add_new(edit recounts, suspected_piles(own))
+  recounts
+}
 
-    for pile in suspects(box.tally.totals) {
-      recounts.push_unique(Recount { election: box.tally.election, pile })
+// Appends each of `more` that isn't listed yet.
+fn add_new(edit recounts: List<Recount>, more: [Recount]) {
+  claim (old recounts).is_prefix_of(recounts)
+  claim every recount: Recount {
+    recounts.has(recount) == ((old recounts).has(recount) or more.has(recount))
+  }
+
+  claim every at in (old recounts).size..recounts.size { not (old recounts).has(recounts[at]) }
+  claim if (old recounts).is_empty() and more.size > 0 { recounts[0] == more[0] }
+
+  for recount in more { recounts.push_unique(recount) }
+}
+
+fn explained_piles(own: [BallotBox], found: [Explanation]) -> List<Recount> {
+  claim every recount: Recount { result.has(recount) == is_explained(recount, own, found) }
+  claim every recount: Recount {
+    if found.size > 0 and points_to(found[0], recount, own) { points_to(found[0], result[0], own) }
+  }
+
+  found.flat_map(explanation => own_piles_behind(explanation, own))
+}
+
+// Another booth's box is for its own officials to recount.
+fn own_piles_behind(explanation: Explanation, own: [BallotBox]) -> List<Recount> {
+  claim every recount: Recount { result.has(recount) == points_to(explanation, recount, own) }
+
+  piles_behind(explanation)
+    .filter(((box, _)) => own.has(box) and not box.tally.totals.is_balanced())
+    .map(((box, pile)) => Recount { election: box.tally.election, pile })
+}
+
+fn suspected_piles(own: [BallotBox]) -> List<Recount> {
+  claim every recount in result {
+    any box in own { is_of(recount, box, recount.pile, own) }
+  }
+
+  claim every box in own {
+    every pile in suspects(box.tally.totals) {
+      result.has(Recount { election: box.tally.election, pile })
     }
   }
 
-  recounts
+  widest_first = own.sorted_by(box => -widest_gap(box.tally.totals))
+  widest_first.flat_map(box => {
+    suspects(box.tally.totals).map(pile => Recount { election: box.tally.election, pile })
+  })
 }
 
 // The piles whose recount would bear out an explanation, or rule it out.

@@ -13,7 +13,15 @@ pub Status is Json
 
 // `tallies` are those of the booth's latest revision, so there are none until it has one.
 pub fn of(tallies: [Tally], is_confirmed: Bool) -> Status {
+  claim (result is :awaiting_totals) == (tallies.size == 0)
   claim (result is :mismatch) == any tally in tallies { not adds_up(tally.totals) }
+  claim (result is :awaiting_sorting)
+    == ((every tally in tallies { adds_up(tally.totals) })
+      and any tally in tallies { not tally.is_sorted })
+  claim (result is :awaiting_confirmation)
+    == (not is_confirmed
+      and tallies.size > 0
+      and every tally in tallies { adds_up(tally.totals) and tally.is_sorted })
   claim (result is :accounted_for)
     == (is_confirmed
       and tallies.size > 0
