@@ -16,7 +16,7 @@ spec fn is_of(recount: Recount, box: BallotBox, pile: Pile, own: [BallotBox]) ->
 }
 
 // The explanation says that this pile's total is wrong.
-spec fn points_to(explanation: Explanation, recount: Recount, own: [BallotBox]) -> Bool {
+pub spec fn points_to(explanation: Explanation, recount: Recount, own: [BallotBox]) -> Bool {
   match explanation {
     :wrong_box(slip) =>
       is_of(recount, slip.over.box, :found, own) or is_of(recount, slip.short.box, :found, own)
@@ -28,6 +28,21 @@ spec fn points_to(explanation: Explanation, recount: Recount, own: [BallotBox]) 
 
 spec fn is_explained(recount: Recount, own: [BallotBox], found: [Explanation]) -> Bool {
   any explanation in found { points_to(explanation, recount, own) }
+}
+
+// No explanation that's offered leaves the booth with nothing to recount.
+pub proof fn points_somewhere(explanation: Explanation, own: [BallotBox], nearby: [BallotBox]) {
+  require explanations.is_sound(explanation, own, nearby)
+  claim any recount: Recount { points_to(explanation, recount, own) }
+
+  (box, pile) = match explanation {
+    :wrong_box(slip) =>
+      (if own.has(slip.over.box) { slip.over.box } else { slip.short.box }, Pile.found)
+    :swapped_totals(slip) => (slip.what_if.box, slip.first)
+    :swapped_digits(slip) => (slip.what_if.box, slip.pile)
+  }
+
+  prove points_to(explanation, Recount { election: box.tally.election, pile }, own)
 }
 
 // ## Ordering

@@ -7,6 +7,7 @@ import server/verbs { Verbs }
 import ./access { Login }
 import ./booths { Booth }
 import ./explanations { BallotBox, Explanation }
+import ./papers { adds_up }
 import ./recounts { Recount }
 import ./revisions { Revision }
 import ./status { Status }
@@ -30,14 +31,59 @@ Report is Json { writes_null = true }
 
 fn show_report(_: SignedIn<Login>, edit tx: Tx, booth_id: Int) -> Report {
   booth = booths.find(edit tx, booth_id)
-  revision = revisions.find(edit tx, booth_id, revisions.latest_number(edit tx, booth_id))
-  is_confirmed = revision is some(latest) and latest.confirmed is not none
+  latest = revisions.find(edit tx, booth_id, revisions.latest_number(edit tx, booth_id))
+  report_of(booth, latest, boxes_near(edit tx, booth))
+}
 
-  boxes = boxes_at_site(edit tx, booth.site_id)
-  own = boxes.filter(box => box.booth_id == booth_id)
-  nearby = boxes.filter(box => box.booth_id != booth_id)
+// Returns the boxes in the latest revision, confirmed or not, of each other booth at the site.
+fn boxes_near(edit tx: Tx, own: Booth) -> List<BallotBox> {
+  tx.all<BallotBox>("""
+    select booth.name as booth_name, tally.*
+    from {access.booths()} join {access.tallies()} on tally.booth_id = booth.id
+    where booth.site_id = {own.site_id} and booth.id <> {own.id}
+      and tally.revision = (select max(number) from {access.revisions()} where booth_id = booth.id)
+    order by booth.id, array_position(booth.elections, tally.election)
+    """)
+}
+
+// All that a report says of the booth is worked out from the one revision that it shows.
+fn report_of(booth: Booth, revision: Revision?, nearby: [BallotBox]) -> Report {
+  claim result.booth == booth and result.revision == revision
+  claim (result.status is :awaiting_totals) == boxes_in(booth, revision).is_empty()
+  claim (result.status is :mismatch) == (revision is some(shown) and not all_add_up(shown))
+  claim (result.status is :awaiting_sorting)
+    == (revision is some(shown) and all_add_up(shown) and not all_sorted(shown))
+  claim (result.status is :accounted_for)
+    == (revision is some(shown)
+      and shown.tallies.size > 0
+      and all_add_up(shown)
+      and all_sorted(shown)
+      and shown.confirmed is not none)
+
+  claim every suggestion in result.explanations {
+    explanations.is_sound(suggestion.explanation.value, boxes_in(booth, revision), nearby)
+      and not explanations.offsets_elections(suggestion.explanation.value)
+  }
+
+  claim every explanation: Explanation {
+    if explanations.is_sound(explanation, boxes_in(booth, revision), nearby) {
+      any suggestion in result.explanations { suggestion.explanation.value == explanation }
+    }
+  }
+
+  claim (result.recount_first is not none) == (result.status is :mismatch)
+  claim if result.recount_first is some(first) { is_of_mismatch(first, revision) }
+  claim every recount in result.recount_next { is_of_mismatch(recount, revision) }
+  claim if result.explanations.first() is some(suggestion) {
+    result.recount_first is some(first)
+      and recounts.points_to(suggestion.explanation.value, first, boxes_in(booth, revision))
+  }
+
+  own = boxes_in(booth, revision)
+  is_confirmed = revision is some(latest) and latest.confirmed is not none
   found = explanations.explain(own, nearby)
   piles = recounts.in_order(own, found)
+  proof if found.size > 0 { recounts.points_somewhere(found[0], own, nearby) }
 
   Report {
     booth,
@@ -52,13 +98,37 @@ fn show_report(_: SignedIn<Login>, edit tx: Tx, booth_id: Int) -> Report {
   }
 }
 
-// Returns the boxes in each booth's latest revision, whether or not that's confirmed.
-fn boxes_at_site(edit tx: Tx, site_id: Int) -> List<BallotBox> {
-  tx.all<BallotBox>("""
-    select booth.name as booth_name, tally.*
-    from {access.booths()} join {access.tallies()} on tally.booth_id = booth.id
-    where booth.site_id = {site_id}
-      and tally.revision = (select max(number) from {access.revisions()} where booth_id = booth.id)
-    order by booth.id, array_position(booth.elections, tally.election)
-    """)
+fn boxes_in(booth: Booth, revision: Revision?) -> List<BallotBox> {
+  claim if revision is none { result.size == 0 }
+  claim if revision is some(shown) {
+    result.size == shown.tallies.size and every at, box in result {
+      box.tally == shown.tallies[at].tally.value
+        and box.revision == shown.number
+        and box.booth_id == booth.id.value
+        and box.booth_name == booth.name
+    }
+  }
+
+  shown = revision else return []
+  shown.tallies.map(tested => BallotBox {
+    booth_id: booth.id.value,
+    booth_name: booth.name,
+    revision: shown.number,
+    tally: tested.tally.value,
+  })
+}
+
+spec fn all_add_up(shown: Revision) -> Bool {
+  every tested in shown.tallies { adds_up(tested.tally.value.totals) }
+}
+
+spec fn all_sorted(shown: Revision) -> Bool {
+  every tested in shown.tallies { tested.tally.value.is_sorted }
+}
+
+// The recount is of an election that doesn't balance in that revision.
+spec fn is_of_mismatch(recount: Recount, revision: Revision?) -> Bool {
+  revision is some(shown) and any tested in shown.tallies {
+    tested.tally.value.election == recount.election and not adds_up(tested.tally.value.totals)
+  }
 }

@@ -49,12 +49,23 @@ fn entries(booth_id: Int) -> sql.Rows<Signed> {
 }
 
 fn test_tally(tally: Tally) -> TestedTally {
+  claim result.tally.value == tally
+  claim tally.totals.received + result.stock_gap == tally.totals.handed_out + tally.totals.canceled
+  claim tally.totals.handed_out + result.box_gap == tally.totals.found
+
   totals = tally.totals
   TestedTally { tally: Flat(tally), stock_gap: totals.stock_gap(), box_gap: totals.box_gap() }
 }
 
 // Returns the revisions that these entries made, with their tallies in the booth's order.
 fn load(edit tx: Tx, booth_id: Int, wanted: [Signed]) -> List<Revision> {
+  claim if succeeds {
+    every revision in result {
+      revision.is_balanced
+        == every tested in revision.tallies { papers.adds_up(tested.tally.value.totals) }
+    }
+  }
+
   numbers = wanted.map(entry => entry.number)
   rows = tx.all<TallyRow>("""
     select tally.* from {access.tallies()} join {access.booths()} on booth.id = booth_id
