@@ -26,6 +26,8 @@ fn set_up_booth(name: Str) -> Customer {
     never_changes: [
       ([observer, admin()], "select * from revision"),
       ([observer, admin()], "select * from confirmation"),
+      ([first, second, observer], "select * from site"),
+      ([first, second, observer], "select * from booth"),
       ([first, second, observer], "select id, name, role, booth_id, token_hash::text from account"),
     ],
   }

@@ -16,6 +16,17 @@ import ./reports
 import ./revisions
 import ./sites
 
+// Only these handlers save anything, and privacy.tests lists all that they may. Before you add one,
+// make sure that it can't be sent a voter or a choice.
+claim never uses Db.write except [
+  sites.add_site,
+  booths.add_booth,
+  accounts.add_account,
+  accounts.replace_token,
+  revisions.enter,
+  revisions.confirm,
+]
+
 fn add_routes(edit router: http.Router<Login>) {
   sites.add_routes(edit router)
   booths.add_routes(edit router)
