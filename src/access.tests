@@ -1,5 +1,6 @@
 import keys { KeyChecks }
 import server/access_test { Customer }
+import server/request_search
 import server/scenarios
 import server/test_db
 import ./scene {
@@ -40,4 +41,10 @@ test "no route lets one booth's officials write for another, or an observer writ
     :shared("GET /sites"),
     :shared("GET /booths/*"),
   ])
+}
+
+// A request that breaks one of the database's rules gets a 500, so this finds a missing refusal.
+test "no sequence of requests breaks a rule, or gets a 500" (seed: request_search.Seed) {
+  set_time_limit(5m)
+  request_search.run(with_server, seed, set_up_booth)
 }

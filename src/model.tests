@@ -187,3 +187,13 @@ test "the same holds through a long evening" {
     }
   }))
 }
+
+test "the same holds when strays could be in our other box, a neighbor's or one far away" {
+  strays = Sheet { president: :short, senate: :over, is_unsorted: true }
+  opposite = Sheet { president: :over, senate: :short, is_unsorted: true }
+  run_evening(
+    [(Place.ours, strays), (Place.far, opposite), (Place.next, opposite)].map(((place, sheet)) => {
+      Action { place, who: :first, sheet, is_stale: false }
+    })
+  )
+}
