@@ -74,6 +74,11 @@ fn report_of(booth: Booth, revision: Revision?, nearby: [BallotBox]) -> Report {
   claim (result.recount_first is not none) == (result.status is :mismatch)
   claim if result.recount_first is some(first) { is_of_mismatch(first, revision) }
   claim every recount in result.recount_next { is_of_mismatch(recount, revision) }
+  claim if result.recount_first is some(first) {
+    offered = result.explanations.map(suggestion => suggestion.explanation.value)
+    [first] + result.recount_next == recounts.in_order(boxes_in(booth, revision), offered)
+  }
+
   claim if result.explanations.first() is some(suggestion) {
     result.recount_first is some(first)
       and recounts.points_to(suggestion.explanation.value, first, boxes_in(booth, revision))

@@ -49,21 +49,25 @@ fn entries(booth_id: Int) -> sql.Rows<Signed> {
 }
 
 fn test_tally(tally: Tally) -> TestedTally {
-  claim result.tally.value == tally
-  claim tally.totals.received + result.stock_gap == tally.totals.handed_out + tally.totals.canceled
-  claim tally.totals.handed_out + result.box_gap == tally.totals.found
-
   totals = tally.totals
   TestedTally { tally: Flat(tally), stock_gap: totals.stock_gap(), box_gap: totals.box_gap() }
+}
+
+// What a revision says of its balances is true of the totals that it shows.
+spec fn is_truly_tested(revision: Revision) -> Bool {
+  revision.is_balanced
+      == (every tested in revision.tallies { papers.adds_up(tested.tally.value.totals) })
+    and every tested in revision.tallies {
+      totals = tested.tally.value.totals
+      totals.received + tested.stock_gap == totals.handed_out + totals.canceled
+        and totals.handed_out + tested.box_gap == totals.found
+    }
 }
 
 // Returns the revisions that these entries made, with their tallies in the booth's order.
 fn load(edit tx: Tx, booth_id: Int, wanted: [Signed]) -> List<Revision> {
   claim if succeeds {
-    every revision in result {
-      revision.is_balanced
-        == every tested in revision.tallies { papers.adds_up(tested.tally.value.totals) }
-    }
+    every revision in result { is_truly_tested(revision) }
   }
 
   numbers = wanted.map(entry => entry.number)
