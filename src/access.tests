@@ -46,5 +46,5 @@ test "no route lets one booth's officials write for another, or an observer writ
 // A request that breaks one of the database's rules gets a 500, so this finds a missing refusal.
 test "no sequence of requests breaks a rule, or gets a 500" (seed: request_search.Seed) {
   set_time_limit(5m)
-  request_search.run(with_server, seed, set_up_booth)
+  request_search.run(with_server, seed, set_up_booth, requests: 200)
 }
