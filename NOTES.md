@@ -15,6 +15,10 @@
    true count would push officials to invent one. The booth still shows as a mismatch.
 4. **Who is an observer?** Someone whom staff gave a token, and not the public, since a revision
    names its officials. Everyone who has a token may read every booth.
+5. **Should shutting out a member of staff end the tokens that they issued?** It doesn't, since that
+   would lock out every official whom they set up. But they've seen those tokens, and may have added
+   staff accounts, and the database doesn't record who issued which. So after shutting out staff
+   who can't be trusted, replace every token, beginning with those of staff.
 
 ## Rules that must always hold
 1. Our booth is called accounted for only if each election balances with its own papers. Papers for
@@ -24,9 +28,10 @@
 4. Only our booth's officials enter its totals, and only a second one of them confirms those, exactly
    as they were entered.
 5. No revision or confirmation is ever changed or lost, and observers can read them all.
-6. Nothing about a voter or a choice is recorded.
+6. Nothing about a voter or a choice is recorded. Officials and observers can save no free text.
 7. While something doesn't balance, we're told a pile to recount, of an election that doesn't
    balance at our own booth.
+8. A token that has been replaced starts no more changes. Only `ADMIN_TOKEN` signs in as the admin.
 
 ## Other rules
 - An explanation is one slip that would make its elections meet both balances. So an election with
@@ -43,6 +48,10 @@
 - A confirmed booth can still enter a new revision, which needs a confirmation of its own. A revision
   is confirmed once at most, and not after it's been replaced.
 - Sites, booths and accounts can't be edited or deleted. To shut someone out, staff replace their
-  token and don't hand out the new one. The admin's own token changes only with `ADMIN_TOKEN`.
+  token and don't hand out the new one. A write of theirs that's still arriving gets 401.
+- A confirmation that carries totals is refused, even if they're the same as those entered.
+- Of a write with an `Idempotency-Key`, the database keeps the account, its role, the time, a hash of
+  the key, a hash of the request and the encrypted outcome, and deletes them after a day. Someone who
+  reads the database could test a guess against a hash, so a key should be random, and mean nothing.
 - Limits: a count is 0 to 999,999, and a name has up to 100 characters. A site has up to 100 booths,
   with different names, and a booth up to 20 elections and 1,000 revisions. A page has up to 100 items.

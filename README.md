@@ -48,9 +48,9 @@ Básica." Ana sorts the boxes, recounts, and enters a revision that `replaces` 1
 |-|-|-|
 | `POST /sites`, `POST /booths` | Staff | A polling place on one election day, and its booths |
 | `POST /accounts`, `GET /accounts` | Staff | An `official` of one booth, an `observer`, or more `staff` |
-| `POST /accounts/:id/token` | Staff | A new token, which ends the last one |
+| `POST /accounts/:id/token` | Staff | A new token, which ends the last one. The admin (account 1) can't be issued one |
 | `POST /booths/:id/revisions` | Its officials | All of a booth's totals. `replaces` is its latest revision, or 0 |
-| `POST /booths/:id/revisions/:number/confirmation` | Its other officials | Confirming the latest revision |
+| `POST /booths/:id/revisions/:number/confirmation` | Its other officials | Confirming the latest revision as it was entered. The body is empty, or `{}` |
 | `GET /booths/:id/report` | Any account | The status, what to recount, the explanations and the latest revision |
 | `GET /booths/:id/revisions`, `…/:number` | Any account | Each revision, its gaps, and who signed it when |
 | `GET /me`, `/sites`, `/booths?site_id=`, `/booths/:id` | Any account | Finding a booth |
@@ -66,23 +66,49 @@ Básica." Ana sorts the boxes, recounts, and enters a revision that `replaces` 1
 
 ## What's proved, and what isn't
 
-Proved, for any totals that the rules are given:
-- A booth is `accounted_for` exactly when it has totals, they're confirmed, every box is sorted, and
-  each election meets both balances by itself. It's a `mismatch` exactly when some election doesn't.
-- Every explanation involves one of the booth's own boxes. Each box that it touches is out of balance
-  as entered, and would meet both balances exactly. It alters only the totals that it names, and a
-  wrong box moves papers without making or losing any.
-- A sorted box's extra papers never explain another election's missing ones.
+**Proved** of every report, for whatever revision it shows and whatever neighbors' totals were loaded:
+- Its status is the right one of the five for that revision. So a booth is `accounted_for` exactly
+  when it has totals, they're confirmed, every box is sorted, and each election meets both balances
+  by itself. A revision is loaded with an `is_balanced` and gaps that are true of its totals.
+- Every explanation involves one of that revision's boxes. Each box that it touches is out of balance
+  as entered, and would meet both balances exactly. It alters only the totals that it names: by
+  exchanging two of them, by exchanging two digits of one, or by moving papers without making or
+  losing any.
+- A wrong box is the same election's at another booth, or another election's unsorted box at the same
+  booth. So a sorted box's extra papers never explain another election's missing ones.
+- Every explanation that fits those rules is offered.
 - There's a pile to recount exactly when something doesn't balance, and each is of an election that
-  doesn't balance at that booth.
+  doesn't balance in that revision. The first is one that the first explanation points to, if there
+  is one. All of the booth's piles that an explanation points to come ahead of the rest. If a
+  miscount of one pile could be all that's wrong with an election, that pile is listed.
 
-Checked by the database at every write: revisions and confirmations are never updated or deleted, a
-revision has exactly its booth's elections, and it's entered and confirmed by two different accounts
-of that booth. The compiler checks that a report only reads, so it can't change a count.
+The proofs start once the rows are loaded, and stop before the report is written as JSON. They don't
+say that a request succeeds.
 
-Only tested: loading the right totals and confirmation for those rules, and writing their answers
-out; what counts as swapped digits or a neighboring box; that no explanation is missed (against a
-plain version); the order of recounts; who may call what; that a body with anything but totals in it
-is refused; and races, retries and crashes.
+**Checked by the compiler,** for routes that are added later too: a report only reads, so it can't
+change a count. No handler can write to the database but the six that src/main.stet lists. Only
+that file and src/access.stet, which have no handlers, can add to the server library's log.
+
+**Checked by the database at every write,** and not proved:
+- Revisions and confirmations are never updated or deleted. Nor is a booth updated, or anything of
+  an account but its token.
+- A booth's revisions are numbered from 1 with no hole, and each has exactly the booth's elections.
+- A revision is entered and confirmed by two different officials of its booth. It's confirmed once at
+  most, and only while it's the latest.
+- No token is stored for the admin.
+
+**Only tested:**
+- That a report loads the latest revision, its confirmation and the same site's latest boxes, and
+  writes them out unchanged. Generated evenings are compared with plain lists (src/model.tests).
+- The explanations' wording and order, and that none is listed twice. The rest of the recounts' order,
+  such as that the box with too many papers, or the widest gap, comes first.
+- Who may call what, and that a replaced token stops working, even for a request that's still arriving.
+- That a revision with anything but totals in it is refused, as is a confirmation with anything in it.
+- That no voter or choice is recorded (src/privacy.tests). A test lists every column of the service's
+  own tables, so a new one fails it. Another puts a name in a request's body, path, query and
+  headers, and searches every table and the log. A third checks that an `Idempotency-Key` is kept as
+  a hash, and for a day.
+- Races, retries and crashes, and that generated requests never get a 500.
 
 Staff are trusted. They issue the tokens, so nothing here can tell that two accounts are two people.
+They also write the only free text, which is the names of sites, booths, elections and accounts.
