@@ -99,6 +99,17 @@ def check_longest_history(path, token):
     assert all(each["tallies"][19]["box_gap"] == each["number"] - 1 for each in revisions[1:])
 
 
+def check_colleague_can_correct(path, tokens):
+    """The first official has entered all the revisions that they may, and the last is wrong."""
+    first, second = tokens
+    corrected = sheet(MAX_REVISIONS, [0] * 20)
+    for tally in corrected["tallies"]:
+        tally["is_sorted"] = True
+    number = call(second, f"{path}/revisions", corrected)["number"]
+    call(first, f"{path}/revisions/{number}/confirmation", {})
+    assert call(second, f"{path}/report")["status"] == "accounted_for"
+
+
 def main():
     with open("server.log", "w") as log:
         settings = {**os.environ, "ADMIN_TOKEN": ADMIN}
@@ -110,6 +121,7 @@ def main():
         check_full_site(booths)
         path, tokens = booths[-1]
         timed("the longest history", lambda: check_longest_history(path, tokens[0]))
+        check_colleague_can_correct(path, tokens)
     finally:
         server.terminate()
         server.wait()
