@@ -1,6 +1,7 @@
 import keys { KeyChecks }
 import tasks
 import server/scenarios { anonymous }
+import server/test_db
 import ./papers { sorted, totals }
 import ./scene {
   add_booth, add_observer, add_official, add_site, admin, balanced, sheet, with_server,
@@ -79,6 +80,41 @@ test "of two officials who enter totals at once, one is told of the other's" {
     expect won.status() == 201 and lost.text_at("code") == "not_latest"
     expect scene.enter(officials[0], booth, 2, sheet()).text_at("code") == "not_latest"
     expect admin().get("/booths/{booth}/revisions").json_at("items") == "[{won.body}]"
+  })
+}
+
+// Gives booth 1 that many more revisions by one official, faster than requests would.
+fn add_history(official_id: Int, count: Int) {
+  with db.Pool = db.new_pool(), db.Db = test_db.of_scene() {
+    db.transaction(tx => tx.execute("""
+      with added as (
+        insert into revision
+        select 1, (select count(*) from revision) + step, {official_id}
+        from generate_series(1, {count}) step returning number)
+      insert into tally
+      select 1, number, unnest(array['president', 'senate']), 750, 0, 0, 0, true from added
+      """))
+  }
+}
+
+test "whatever colleagues have entered, an official is refused only for their own 1,000" {
+  set_time_limit(120s)
+  (own, others) = (each(0, 999, 1_000), each(1, 1_000))
+  with_server(() => {
+    booth = add_booth(add_site())
+    (ana, beto) = (add_official("Ana", booth), add_official("Beto", booth))
+    add_history(ana.get("/me").int_at("id"), own)
+    add_history(beto.get("/me").int_at("id"), others)
+
+    latest = own + others
+    reply = scene.enter(ana, booth, latest, sheet())
+    if own < 1_000 {
+      expect reply.status() == 201
+      expect scene.confirm(beto, booth, latest + 1).status() == 201
+    } else {
+      expect reply.status() == 409 and reply.text_at("code") == "too_many_revisions"
+      expect scene.confirm(ana, booth, latest).status() == 201
+    }
   })
 }
 
