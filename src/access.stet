@@ -142,6 +142,7 @@ Revisions is tables.Shared { name = "revision" }
 
 pub fn revisions() -> sql.Rows<Revisions> { Revisions.rows().read_only() }
 
+// These are the ones that the official entered.
 pub fn Official.revisions(self) -> sql.Writable<Revisions, sql.Everyone> {
   Revisions.rows().restrict_to("booth_id = {@booth_id} and entered_by = {@id}")
 }

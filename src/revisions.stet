@@ -124,8 +124,9 @@ fn show_revision(_: SignedIn<Login>, edit tx: Tx, booth_id: Int, number: Int) ->
 
 // ## Entering and confirming
 
-// This only keeps a runaway client from filling the database.
-const max_revisions = 1_000
+// This only keeps a runaway client from filling the database. It's for each official, so that one
+// who uses it up can't stop a colleague from correcting the booth's totals.
+const max_revisions_each = 1_000
 
 // `replaces` is the latest revision that the official has seen, or 0, so that nobody overwrites a
 // colleague's recount unawares. There's no free text here, in which a voter could be named.
@@ -143,8 +144,9 @@ fn enter(official: Official, edit tx: Tx, new: NewRevision) -> Saved {
 
   latest = latest_number(edit tx, booth_id)
   if new.replaces != latest { fail not_latest() }
-  if latest >= max_revisions {
-    fail error.conflict("this booth has too many revisions", code: "too_many_revisions")
+  entered = row.required(tx.one<Int>("select count(*) from {official.revisions()}"))
+  if entered >= max_revisions_each {
+    fail error.conflict("you've entered too many revisions", code: "too_many_revisions")
   }
 
   number = latest + 1
