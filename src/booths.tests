@@ -41,3 +41,30 @@ test "of two booths that are added at once, only one gets a site's last place" {
     expect statuses.sorted() == [201, 409]
   })
 }
+
+// An explanation's message tells booths apart by their names alone.
+test "a site's booths can't have names that differ only in case, end spaces or an accent's coding" {
+  with_server(() => {
+    site = add_site()
+    expect post_booth(site, "Básica", ["senate"]).status() == 201
+    for name in ["Básica ", "\u{a0}Básica", "BÁSICA", "Ba\u{301}sica"] {
+      refused = post_booth(site, name, ["senate"])
+      expect refused.status() == 409 and refused.text_at("code") == "name_taken"
+    }
+
+    expect post_booth(site, "Básica 2", ["senate"]).text_at("name") == "Básica 2"
+    expect post_booth(add_site(), "BÁSICA", ["senate"]).text_at("name") == "BÁSICA"
+  })
+}
+
+test "of two booths that are added at once under one name, only one gets it" {
+  names = ["Básica", each("Básica", "básica")]
+  with_server(() => {
+    site = add_site()
+    statuses = simulate(only: [], () => {
+      tasks.map_index(2, i => post_booth(site, names[i], ["senate"]).status())
+    })
+
+    expect statuses.sorted() == [201, 409]
+  })
+}
