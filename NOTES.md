@@ -54,6 +54,8 @@
   the key, a hash of the request and the encrypted outcome, and deletes them after a day. Someone who
   reads the database could test a guess against a hash, so a key should be random, and mean nothing.
 - Limits: a count is 0 to 999,999, and a name has up to 100 characters. A site has up to 100 booths,
-  with different names, and a booth up to 20 elections. A page has up to 100 items.
+  and a booth up to 20 elections. A page has up to 100 items.
+- A new booth's name has to differ from the others at its site by more than case, spaces at its ends,
+  or how an accent is coded. It's kept as it was typed.
 - Each official can enter up to 1,000 revisions. One who has can still confirm, and their colleagues
   can still enter.

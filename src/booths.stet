@@ -2,6 +2,7 @@
 import error
 import json { Json }
 import sql { Row }
+import unicode
 import server/db { Page, Tx }
 import server/http { Created, SignedIn }
 import server/row
@@ -34,15 +35,21 @@ pub fn find(edit tx: Tx, id: Int) -> Booth { error.found(tx.find<Booth>(access.b
 fn add_booth(staff: Staff, edit tx: Tx, new: NewBooth) -> Created<Booth> {
   _ = sites.find(edit tx, new.site_id)
   booths = access.booths_for_staff(staff)
-  count = row.required(tx.one<Int>("select count(*) from {booths} where site_id = {new.site_id}"))
-  if count >= max_booths_at_site { fail error.conflict("that site is full", code: "site_full") }
+  names = tx.all<Text>("select name from {booths} where site_id = {new.site_id}")
+  if names.size >= max_booths_at_site {
+    fail error.conflict("that site is full", code: "site_full")
+  }
+
+  // An explanation's message tells booths apart by their names alone.
+  if names.any(name => unicode.name_key(name) == unicode.name_key(new.name)) {
+    fail error.conflict("that site has a booth of that name", code: "name_taken")
+  }
 
   added = tx.execute_one<Booth>("""
     insert into {booths} (site_id, name, elections)
-    values ({new.site_id}, {new.name}, {new.elections}::text[])
-    on conflict (site_id, name) do nothing returning *
+    values ({new.site_id}, {new.name}, {new.elections}::text[]) returning *
     """)
-  Created(added else fail error.conflict("that site has a booth of that name", code: "name_taken"))
+  Created(row.required(added))
 }
 
 data Filter is http.Query { site_id: Int? = none }

@@ -42,7 +42,6 @@ test "of two booths that are added at once, only one gets a site's last place" {
   })
 }
 
-// An explanation's message tells booths apart by their names alone.
 test "a site's booths can't have names that differ only in case, end spaces or an accent's coding" {
   with_server(() => {
     site = add_site()
