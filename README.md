@@ -81,6 +81,9 @@ Básica." Ana sorts the boxes, recounts, and enters a revision that `replaces` 1
   doesn't balance in that revision. The first is one that the first explanation points to, if there
   is one. All of the booth's piles that an explanation points to come ahead of the rest. If a
   miscount of one pile could be all that's wrong with an election, that pile is listed.
+- A pile is listed only if an explanation points to it, or it's part of a balance that's off. With no
+  explanation, if one miscount could be all that's wrong with the election that's listed first, the
+  first pile is that one. Where it could be `received` or `canceled`, it's `canceled`.
 
 The proofs start once the rows are loaded, and stop before the report is written as JSON. They don't
 say that a request succeeds.

@@ -30,6 +30,20 @@ spec fn is_explained(recount: Recount, own: [BallotBox], found: [Explanation]) -
   any explanation in found { points_to(explanation, recount, own) }
 }
 
+// The pile's total is part of a balance that's off.
+spec fn is_in_doubt(totals: Totals, pile: Pile) -> Bool {
+  (pile is not :found and totals.received != totals.handed_out + totals.canceled)
+    or (pile is :handed_out | :found and totals.handed_out != totals.found)
+}
+
+// If one miscount could be all that's wrong, it's in this pile. But the totals can't tell a slip in
+// `received` from one in `canceled`, which is likelier, as it's counted late at night.
+spec fn is_likeliest(totals: Totals, first: Pile) -> Bool {
+  every pile: Pile, count: papers.Count {
+    if pile is not :received and adds_up(totals.replacing(pile, count)) { pile == first }
+  }
+}
+
 // No explanation that's offered leaves the booth with nothing to recount.
 pub proof fn points_somewhere(explanation: Explanation, own: [BallotBox], nearby: [BallotBox]) {
   require explanations.is_sound(explanation, own, nearby)
@@ -70,6 +84,20 @@ pub fn in_order(own: [BallotBox], found: [Explanation]) -> List<Recount> {
   claim every later in 0..result.size {
     every earlier in 0..later {
       if is_explained(result[later], own, found) { is_explained(result[earlier], own, found) }
+    }
+  }
+
+  // With no explanation, the first pile is its election's likeliest miscount.
+  claim if found.size == 0 and result.size > 0 {
+    any box in own {
+      is_of(result[0], box, result[0].pile, own) and is_likeliest(box.tally.totals, result[0].pile)
+    }
+  }
+
+  // Nobody is sent to recount a pile that nothing casts doubt on.
+  claim every recount in result {
+    is_explained(recount, own, found) or any box in own {
+      box.tally.election == recount.election and is_in_doubt(box.tally.totals, recount.pile)
     }
   }
 
@@ -121,7 +149,15 @@ fn own_piles_behind(explanation: Explanation, own: [BallotBox]) -> List<Recount>
 
 fn suspected_piles(own: [BallotBox]) -> List<Recount> {
   claim every recount in result {
-    any box in own { is_of(recount, box, recount.pile, own) }
+    any box in own {
+      is_of(recount, box, recount.pile, own) and is_in_doubt(box.tally.totals, recount.pile)
+    }
+  }
+
+  claim if result.size > 0 {
+    any box in own {
+      is_of(result[0], box, result[0].pile, own) and is_likeliest(box.tally.totals, result[0].pile)
+    }
   }
 
   claim every box in own {
@@ -150,13 +186,10 @@ fn widest_gap(totals: Totals) -> Int { max(totals.stock_gap().abs(), totals.box_
 // The piles in each balance that's off, with the likeliest first.
 fn suspects(totals: Totals) -> List<Pile> {
   claim result.is_empty() == adds_up(totals)
-
-  // If one miscount could be all that's wrong, its pile comes first. But the totals can't tell a
-  // slip in `received` from one in `canceled`, which is likelier, as it's counted late at night.
+  claim every pile: Pile { result.has(pile) == is_in_doubt(totals, pile) }
+  claim if result.size > 0 { is_likeliest(totals, result[0]) }
   claim every pile: Pile, count: papers.Count {
-    if not adds_up(totals) and adds_up(totals.replacing(pile, count)) {
-      result.has(pile) and (pile is :received or result[0] == pile)
-    }
+    if not adds_up(totals) and adds_up(totals.replacing(pile, count)) { result.has(pile) }
   }
 
   match (totals.stock_gap(), totals.box_gap()) {
