@@ -23,7 +23,10 @@ fn set_up_booth(name: Str) -> Customer {
     people: [first, second, observer],
     staff: [admin(), staff],
     staff_only: ["POST /sites", "POST /booths", "/accounts/*"],
-    refused: [(observer, "POST PUT PATCH DELETE /*")],
+    refused: [
+      (observer, "POST PUT PATCH DELETE /*"),
+      (staff, "POST PUT PATCH DELETE /booths/:booth_id/*"),
+    ],
     never_changes: [
       ([observer, admin()], "select * from revision"),
       ([observer, admin()], "select * from confirmation"),

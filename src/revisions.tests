@@ -4,7 +4,7 @@ import server/scenarios { anonymous }
 import server/test_db
 import ./papers { sorted, totals }
 import ./scene {
-  add_booth, add_observer, add_official, add_site, admin, balanced, sheet, with_server,
+  add_booth, add_observer, add_official, add_site, add_staff, admin, balanced, sheet, with_server,
 }
 
 with scenarios
@@ -39,9 +39,11 @@ test "only a booth's own officials enter its totals" {
   with_server(() => {
     site = add_site()
     (booth, other) = (add_booth(site), add_booth(site, "Contigua"))
-    for client in [add_official("Nora", other), add_observer("Olga"), admin()] {
+    for client in [add_official("Nora", other), add_observer("Olga"), add_staff("Saúl"), admin()] {
       expect scene.enter(client, booth, 0, sheet()).status() == 403
     }
+
+    expect test_db.rows("select 1 from revision").is_empty()
   })
 }
 
@@ -128,10 +130,11 @@ test "only a second official of the booth confirms its totals" {
     expect entered.json_at("confirmed") == "null"
 
     expect scene.confirm(ana, booth, 1).text_at("code") == "own_revision"
-    for client in [add_official("Nora", other), add_observer("Olga"), admin()] {
+    for client in [add_official("Nora", other), add_observer("Olga"), add_staff("Saúl"), admin()] {
       expect scene.confirm(client, booth, 1).status() == 403
     }
 
+    expect test_db.rows("select 1 from confirmation").is_empty()
     confirmed = scene.confirm(beto, booth, 1)
     expect confirmed.status() == 201 and confirmed.text_at("confirmed.name") == "Beto"
     expect confirmed.json_at("tallies") == entered.json_at("tallies")
