@@ -17,8 +17,10 @@
    names its officials. Everyone who has a token may read every booth.
 5. **Should shutting out a member of staff end the tokens that they issued?** It doesn't, since that
    would lock out every official whom they set up. But they've seen those tokens, and may have added
-   staff accounts, and the database doesn't record who issued which. So after shutting out staff
-   who can't be trusted, replace every token, beginning with those of staff.
+   staff accounts, and the database doesn't record who issued which. Replacing tokens one by one
+   isn't enough, since a spare staff account can issue new ones for those already done. So to shut out
+   staff who can't be trusted, stop the servers, run `update account set token_hash = null`, and have
+   the admin issue new tokens. The alternative is to let only the admin add staff or issue their tokens.
 
 ## Rules that must always hold
 1. Our booth is called accounted for only if each election balances with its own papers. Papers for

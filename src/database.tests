@@ -5,7 +5,8 @@ import server/scenarios
 import server/test_db
 import ./main
 import ./scene {
-  add_booth, add_official, add_site, admin, confirm, enter, sheet, with_server, with_token,
+  add_booth, add_official, add_site, add_staff, admin, confirm, enter, sheet, with_server,
+  with_token,
 }
 
 with scenarios
@@ -97,6 +98,24 @@ test "what a revision shows of its booth and its signers can't be changed" {
     expect outcome("update account set role = 'observer' where id = 1").contains("only_a_token")
     expect outcome("delete from account where id = 2").contains("entered_at_own_booth")
     expect outcome("delete from account where id = 3").contains("confirmed_at_own_booth")
+  })
+}
+
+// NOTES.md gives this statement, for staff who can't be trusted.
+test "one statement ends every token, even a spare that shut-out staff made for themselves" {
+  with_history(() => {
+    saul = add_staff("Saúl")
+    spare_id = saul.post("/accounts", `{"name":"Spare","role":"staff"}`).int_at("id")
+    spare = with_token("Spare", saul.post("/accounts/{spare_id}/token", "").text_at("token"))
+    expect admin().post("/accounts/5/token", "").status() == 201
+    expect saul.get("/me").status() == 401
+    back = with_token("Saúl", spare.post("/accounts/5/token", "").text_at("token"))
+    expect back.get("/me").text_at("name") == "Saúl"
+
+    expect outcome("update account set token_hash = null") == "saved"
+    expect spare.get("/me").status() == 401 and back.get("/me").status() == 401
+    beto = with_token("Beto", admin().post("/accounts/3/token", "").text_at("token"))
+    expect confirm(beto, 1, 2).status() == 201
   })
 }
 
