@@ -54,7 +54,7 @@ Básica." Ana sorts the boxes, recounts, and enters a revision that `replaces` 1
 | `GET /booths/:id/report` | Any account | The status, what to recount, the explanations and the latest revision |
 | `GET /booths/:id/revisions`, `…/:number` | Any account | Each revision, its gaps, and who signed it when |
 | `GET /me`, `/sites`, `/booths?site_id=`, `/booths/:id` | Any account | Finding a booth |
-| `GET /healthz` | Anyone | Readiness |
+| `GET /healthz` | Anyone | Whether this copy takes requests. It stays 200 while the database is down, and the rest get 503 |
 
 - A `status` is the first of these that applies: `awaiting_totals`, `mismatch`, `awaiting_sorting`,
   `awaiting_confirmation`, `accounted_for`. A box `is_sorted` once any papers of other elections have
@@ -111,6 +111,7 @@ that file and src/access.stet, which have no handlers, can add to the server lib
   own tables, so a new one fails it. Another puts a name in a request's body, path, query and
   headers, and searches every table and the log. A third checks that an `Idempotency-Key` is kept as
   a hash, and for a day.
+- The limits in NOTES.md on revisions, booths and elections, and that a site's booths' names differ.
 - Races, retries and crashes, and that generated requests never get a 500.
 
 Staff are trusted. They issue the tokens, so nothing here can tell that two accounts are two people.

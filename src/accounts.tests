@@ -74,6 +74,20 @@ test "nobody is issued a token for the admin" {
   })
 }
 
+test "while the database is down, nobody is told that their token is wrong" {
+  with_server(() => {
+    booth = add_booth(add_site())
+    ana = add_official("Ana", booth)
+    scenarios.set_peer("sql", :down)
+    expect ana.get("/me").status() == 503 and enter(ana, booth, 0, sheet()).status() == 503
+    expect admin().get("/healthz").status() == 200
+
+    scenarios.set_peer("sql", :ok)
+    wait(10s)
+    expect enter(ana, booth, 0, sheet()).int_at("number") == 1
+  })
+}
+
 test "only staff set things up" {
   with_server(() => {
     for client in [add_official("Ana", add_booth(add_site())), add_observer("Olga")] {
