@@ -21,6 +21,17 @@
    isn't enough, since a spare staff account can issue new ones for those already done. So to shut out
    staff who can't be trusted, stop the servers, run `update account set token_hash = null`, and have
    the admin issue new tokens. The alternative is to let only the admin add staff or issue their tokens.
+6. **May staff see officials' tokens?** They do, as they hand them out. So one member of staff can
+   issue tokens for both of a booth's officials, and enter and confirm totals in their names. The
+   revision looks like any other, and the log doesn't say whose token was replaced. The alternative
+   is for officials to sign in with something that staff never see, and to show observers each reset.
+7. **Is a hash of an `Idempotency-Key` a record of a voter?** It's taken not to be. But a key has the
+   same hash in every database, so for a day, whoever reads ours could test whether a client used a
+   voter's name as one. The library's `repeat_secret` doesn't change that hash. The alternative is to
+   ignore the header on officials' writes, where a retry of a saved write would then get 409.
+8. **Should papers that strayed into several boxes be explained?** They aren't. If president is 2
+   short, and senate and deputies each have 1 too many, no single slip closes the gap, so officials
+   only get recount advice. The alternative is to offer sets of slips, which fit by chance more often.
 
 ## Rules that must always hold
 1. Our booth is called accounted for only if each election balances with its own papers. Papers for
@@ -53,10 +64,10 @@
   token and don't hand out the new one. A write of theirs that's still arriving gets 401.
 - A confirmation that carries totals is refused, even if they're the same as those entered.
 - Of a write with an `Idempotency-Key`, the database keeps the account, its role, the time, a hash of
-  the key, a hash of the request and the encrypted outcome, and deletes them after a day. Someone who
-  reads the database could test a guess against a hash, so a key should be random, and mean nothing.
+  the key, a hash of the request and the encrypted outcome, and deletes them after a day. A key should
+  be random, and mean nothing (question 7).
 - Limits: a count is 0 to 999,999, and a name has up to 100 characters. A site has up to 100 booths,
-  and a booth up to 20 elections. A page has up to 100 items.
+  and a booth up to 20 elections. A page has up to 100 items. Nothing limits how often an account reads.
 - A new booth's name has to differ from the others at its site by more than case, spaces at its ends,
   or how an accent is coded. It's kept as it was typed.
 - Each official can enter up to 1,000 revisions. One who has can still confirm, and their colleagues
