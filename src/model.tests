@@ -6,7 +6,7 @@ import random
 import server/scenarios { Reply, TestClient }
 import ./explanations { BallotBox }
 import ./papers { Tally, Totals, totals }
-import ./recounts
+import ./advice
 import ./scene { add_booth, add_observer, add_official, add_site, confirm, enter, with_server }
 import ./status
 
@@ -137,7 +137,7 @@ fn ModelBooth.expect_report(self, report: Reply, nearby: [BallotBox]) {
     expect shown.replace(`"message":` + message + ",", "") == json.encode(explanation)
   }
 
-  piles = recounts.in_order(own, found).map(recount => json.encode(recount))
+  piles = advice.in_order(own, found).map(recount => json.encode(recount))
   expect report.json_at("recount_first") == (piles.first() else "null")
   expect report.json_at("recount_next") == "[{piles[min(1, piles.size)..].join(",")}]"
 }

@@ -20,6 +20,9 @@ pub Totals is Row
 pub type Pile = received | handed_out | canceled | found
 pub Pile is Json
 
+// One of a booth's piles.
+pub data ElectionPile is Json { election: Election, pile: Pile }
+
 pub fn Totals.count(self, pile: Pile) -> Count {
   match pile {
     :received => @received

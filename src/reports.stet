@@ -5,10 +5,10 @@ import server/db { Tx }
 import server/http { SignedIn }
 import server/verbs { Verbs }
 import ./access { Login }
+import ./advice
 import ./booths { Booth }
 import ./explanations { BallotBox, Explanation }
-import ./papers { adds_up }
-import ./recounts { Recount }
+import ./papers { ElectionPile, adds_up }
 import ./revisions { Revision }
 import ./status { Status }
 
@@ -21,8 +21,8 @@ data Suggestion is Json { message: Text, explanation: Flat<Explanation> }
 data Report {
   booth: Booth,
   status: Status,
-  recount_first: Recount?,
-  recount_next: List<Recount>,
+  recount_first: ElectionPile?,
+  recount_next: List<ElectionPile>,
   explanations: List<Suggestion>,
   revision: Revision?,
 }
@@ -76,19 +76,19 @@ fn report_of(booth: Booth, revision: Revision?, nearby: [BallotBox]) -> Report {
   claim every recount in result.recount_next { is_of_mismatch(recount, revision) }
   claim if result.recount_first is some(first) {
     offered = result.explanations.map(suggestion => suggestion.explanation.value)
-    [first] + result.recount_next == recounts.in_order(boxes_in(booth, revision), offered)
+    [first] + result.recount_next == advice.in_order(boxes_in(booth, revision), offered)
   }
 
   claim if result.explanations.first() is some(suggestion) {
     result.recount_first is some(first)
-      and recounts.points_to(suggestion.explanation.value, first, boxes_in(booth, revision))
+      and advice.points_to(suggestion.explanation.value, first, boxes_in(booth, revision))
   }
 
   own = boxes_in(booth, revision)
   is_confirmed = revision is some(latest) and latest.confirmed is not none
   found = explanations.explain(own, nearby)
-  piles = recounts.in_order(own, found)
-  proof if found.size > 0 { recounts.points_somewhere(found[0], own, nearby) }
+  piles = advice.in_order(own, found)
+  proof if found.size > 0 { advice.points_somewhere(found[0], own, nearby) }
 
   Report {
     booth,
@@ -132,7 +132,7 @@ spec fn all_sorted(shown: Revision) -> Bool {
 }
 
 // The recount is of an election that doesn't balance in that revision.
-spec fn is_of_mismatch(recount: Recount, revision: Revision?) -> Bool {
+spec fn is_of_mismatch(recount: ElectionPile, revision: Revision?) -> Bool {
   revision is some(shown) and any tested in shown.tallies {
     tested.tally.value.election == recount.election and not adds_up(tested.tally.value.totals)
   }

@@ -1,14 +1,11 @@
 // Which piles a booth's officials should recount, and in what order.
-import json { Json }
 import ./explanations { BallotBox, Explanation }
-import ./papers { Election, Pile, Totals, adds_up }
-
-pub data Recount is Json { election: Election, pile: Pile }
+import ./papers { ElectionPile, Pile, Totals, adds_up }
 
 // ## What the order has to be
 
 // The recount is of that pile of the box, which is one of the booth's own and doesn't balance.
-spec fn is_of(recount: Recount, box: BallotBox, pile: Pile, own: [BallotBox]) -> Bool {
+spec fn is_of(recount: ElectionPile, box: BallotBox, pile: Pile, own: [BallotBox]) -> Bool {
   own.has(box)
     and not adds_up(box.tally.totals)
     and recount.election == box.tally.election
@@ -16,7 +13,7 @@ spec fn is_of(recount: Recount, box: BallotBox, pile: Pile, own: [BallotBox]) ->
 }
 
 // The explanation says that this pile's total is wrong.
-pub spec fn points_to(explanation: Explanation, recount: Recount, own: [BallotBox]) -> Bool {
+pub spec fn points_to(explanation: Explanation, recount: ElectionPile, own: [BallotBox]) -> Bool {
   match explanation {
     :wrong_box(slip) =>
       is_of(recount, slip.over.box, :found, own) or is_of(recount, slip.short.box, :found, own)
@@ -26,7 +23,7 @@ pub spec fn points_to(explanation: Explanation, recount: Recount, own: [BallotBo
   }
 }
 
-spec fn is_explained(recount: Recount, own: [BallotBox], found: [Explanation]) -> Bool {
+spec fn is_explained(recount: ElectionPile, own: [BallotBox], found: [Explanation]) -> Bool {
   any explanation in found { points_to(explanation, recount, own) }
 }
 
@@ -47,7 +44,7 @@ spec fn is_likeliest(totals: Totals, first: Pile) -> Bool {
 // No explanation that's offered leaves the booth with nothing to recount.
 pub proof fn points_somewhere(explanation: Explanation, own: [BallotBox], nearby: [BallotBox]) {
   require explanations.is_sound(explanation, own, nearby)
-  claim any recount: Recount { points_to(explanation, recount, own) }
+  claim any recount: ElectionPile { points_to(explanation, recount, own) }
 
   (box, pile) = match explanation {
     :wrong_box(slip) =>
@@ -56,14 +53,14 @@ pub proof fn points_somewhere(explanation: Explanation, own: [BallotBox], nearby
     :swapped_digits(slip) => (slip.what_if.box, slip.pile)
   }
 
-  prove points_to(explanation, Recount { election: box.tally.election, pile }, own)
+  prove points_to(explanation, ElectionPile { election: box.tally.election, pile }, own)
 }
 
 // ## Ordering
 
 // The piles that an explanation points to come first, in the order of `found`. Then come the other
 // suspects of each election that doesn't balance, from the widest gap down.
-pub fn in_order(own: [BallotBox], found: [Explanation]) -> List<Recount> {
+pub fn in_order(own: [BallotBox], found: [Explanation]) -> List<ElectionPile> {
   claim result.is_empty() == every box in own { adds_up(box.tally.totals) }
   claim every recount in result {
     any box in own {
@@ -72,12 +69,12 @@ pub fn in_order(own: [BallotBox], found: [Explanation]) -> List<Recount> {
   }
 
   // The first pile is one that the first explanation points to.
-  claim every recount: Recount {
+  claim every recount: ElectionPile {
     if found.size > 0 and points_to(found[0], recount, own) { points_to(found[0], result[0], own) }
   }
 
   // Every pile that an explanation points to is listed, ahead of all that none does.
-  claim every recount: Recount {
+  claim every recount: ElectionPile {
     if is_explained(recount, own, found) { result.has(recount) }
   }
 
@@ -105,21 +102,21 @@ pub fn in_order(own: [BallotBox], found: [Explanation]) -> List<Recount> {
   claim every box in own {
     every pile: Pile, count: papers.Count {
       if not adds_up(box.tally.totals) and adds_up(box.tally.totals.replacing(pile, count)) {
-        result.has(Recount { election: box.tally.election, pile })
+        result.has(ElectionPile { election: box.tally.election, pile })
       }
     }
   }
 
-  var recounts = List<Recount>()
+  var recounts = List<ElectionPile>()
   add_new(edit recounts, explained_piles(own, found))
   add_new(edit recounts, suspected_piles(own))
   recounts
 }
 
 // Appends each of `more` that isn't listed yet.
-fn add_new(edit recounts: List<Recount>, more: [Recount]) {
+fn add_new(edit recounts: List<ElectionPile>, more: [ElectionPile]) {
   claim (old recounts).is_prefix_of(recounts)
-  claim every recount: Recount {
+  claim every recount: ElectionPile {
     recounts.has(recount) == ((old recounts).has(recount) or more.has(recount))
   }
 
@@ -129,9 +126,9 @@ fn add_new(edit recounts: List<Recount>, more: [Recount]) {
   for recount in more { recounts.push_unique(recount) }
 }
 
-fn explained_piles(own: [BallotBox], found: [Explanation]) -> List<Recount> {
-  claim every recount: Recount { result.has(recount) == is_explained(recount, own, found) }
-  claim every recount: Recount {
+fn explained_piles(own: [BallotBox], found: [Explanation]) -> List<ElectionPile> {
+  claim every recount: ElectionPile { result.has(recount) == is_explained(recount, own, found) }
+  claim every recount: ElectionPile {
     if found.size > 0 and points_to(found[0], recount, own) { points_to(found[0], result[0], own) }
   }
 
@@ -139,15 +136,15 @@ fn explained_piles(own: [BallotBox], found: [Explanation]) -> List<Recount> {
 }
 
 // Another booth's box is for its own officials to recount.
-fn own_piles_behind(explanation: Explanation, own: [BallotBox]) -> List<Recount> {
-  claim every recount: Recount { result.has(recount) == points_to(explanation, recount, own) }
+fn own_piles_behind(explanation: Explanation, own: [BallotBox]) -> List<ElectionPile> {
+  claim every recount: ElectionPile { result.has(recount) == points_to(explanation, recount, own) }
 
   piles_behind(explanation)
     .filter(((box, _)) => own.has(box) and not box.tally.totals.is_balanced())
-    .map(((box, pile)) => Recount { election: box.tally.election, pile })
+    .map(((box, pile)) => ElectionPile { election: box.tally.election, pile })
 }
 
-fn suspected_piles(own: [BallotBox]) -> List<Recount> {
+fn suspected_piles(own: [BallotBox]) -> List<ElectionPile> {
   claim every recount in result {
     any box in own {
       is_of(recount, box, recount.pile, own) and is_in_doubt(box.tally.totals, recount.pile)
@@ -162,13 +159,13 @@ fn suspected_piles(own: [BallotBox]) -> List<Recount> {
 
   claim every box in own {
     every pile in suspects(box.tally.totals) {
-      result.has(Recount { election: box.tally.election, pile })
+      result.has(ElectionPile { election: box.tally.election, pile })
     }
   }
 
   widest_first = own.sorted_by(box => -widest_gap(box.tally.totals))
   widest_first.flat_map(box => {
-    suspects(box.tally.totals).map(pile => Recount { election: box.tally.election, pile })
+    suspects(box.tally.totals).map(pile => ElectionPile { election: box.tally.election, pile })
   })
 }
 
