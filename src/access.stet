@@ -86,7 +86,7 @@ pub Official is verbs.Caller<Login> {
 }
 
 // ## Tables
-// Everyone who is signed in may read every site, booth and revision.
+// Everyone who is signed in may read every site, booth, revision and recount.
 
 pub type Sites {}
 Sites is tables.Shared { name = "site" }
@@ -134,7 +134,7 @@ pub fn accounts_for_staff(_: Staff) -> sql.Writable<Accounts, sql.Everyone> { Ac
 
 pub data AccountName is Row { id: Int, name: Text }
 
-// These are for showing who signed a revision.
+// These are for showing who signed a revision or a recount.
 pub fn names() -> sql.Rows<AccountName> { "select id, name from {Accounts.rows()}" }
 
 pub type Revisions {}
@@ -163,4 +163,14 @@ pub fn confirmations() -> sql.Rows<Confirmations> { Confirmations.rows().read_on
 
 pub fn Official.confirmations(self) -> sql.Writable<Confirmations, sql.Everyone> {
   Confirmations.rows().restrict_to("booth_id = {@booth_id} and confirmed_by = {@id}")
+}
+
+pub type Recounts {}
+Recounts is tables.Shared { name = "recount" }
+
+pub fn recounts() -> sql.Rows<Recounts> { Recounts.rows().read_only() }
+
+// These are the ones that the official made.
+pub fn Official.recounts(self) -> sql.Writable<Recounts, sql.Everyone> {
+  Recounts.rows().restrict_to("booth_id = {@booth_id} and counted_by = {@id}")
 }

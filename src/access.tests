@@ -18,6 +18,7 @@ fn set_up_booth(name: Str) -> Customer {
   _ = enter(first, booth, 0, sheet())
   _ = confirm(second, booth, 1)
   _ = enter(second, booth, 1, sheet())
+  _ = scene.recount(first, booth, 2, :found, 412)
 
   Customer {
     people: [first, second, observer],
@@ -30,6 +31,7 @@ fn set_up_booth(name: Str) -> Customer {
     never_changes: [
       ([observer, admin()], "select * from revision"),
       ([observer, admin()], "select * from confirmation"),
+      ([observer, admin()], "select * from recount"),
       ([first, second, observer], "select * from site"),
       ([first, second, observer], "select * from booth"),
       ([first, second, observer], "select id, name, role, booth_id, token_hash::text from account"),

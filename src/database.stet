@@ -142,5 +142,32 @@ pub Migrations is db.Schema {
           and new.booth_id is not distinct from old.booth_id
         """,
     ),
+
+    db.step(
+      "create_recount",
+      """
+        create table recount (
+          booth_id bigint not null,
+          number bigint not null check (number >= 1),
+          revision bigint not null,
+          election text not null,
+          pile text not null check (pile in ('received', 'handed_out', 'canceled', 'found')),
+          count integer not null check (count between 0 and 999999),
+          counted_by bigint not null,
+          counted_at timestamptz not null default now(),
+          primary key (booth_id, number),
+          constraint recount_is_of_a_tally
+            foreign key (booth_id, revision, election) references tally,
+          constraint counted_at_own_booth
+            foreign key (booth_id, counted_by) references account (booth_id, id))
+        """,
+    ),
+    db_rules.on_update("recount_is_final", "recount", "false"),
+    db_rules.on_delete("recount_is_kept", "recount", "false"),
+    db_rules.on_insert(
+      "recounted_while_latest",
+      "recount",
+      "not exists (select 1 from revision where booth_id = new.booth_id and number > new.revision)",
+    ),
   ]
 }

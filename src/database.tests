@@ -89,6 +89,24 @@ test "revision numbers have no hole, and a replaced revision can't be confirmed"
   })
 }
 
+// Adds a recount of the papers found at booth 1.
+fn add_recount(number: Int, revision: Int, election: Str, by: Int) -> Text {
+  outcome("insert into recount values (1, {number}, {revision}, {election}, 'found', 412, {by})")
+}
+
+test "a recount is by an official of the booth, is of its latest revision, and is final" {
+  with_history(() => {
+    expect add_recount(1, 2, "senate", 4).contains("counted_at_own_booth")
+    expect add_recount(1, 2, "mayor", 2).contains("recount_is_of_a_tally")
+    expect add_recount(1, 1, "senate", 2).contains("recounted_while_latest")
+    expect add_recount(1, 2, "senate", 2) == "saved"
+
+    expect outcome("update recount set count = 1").contains("recount_is_final")
+    expect outcome("delete from recount").contains("recount_is_kept")
+    expect outcome("truncate recount") != "saved"
+  })
+}
+
 test "what a revision shows of its booth and its signers can't be changed" {
   with_history(() => {
     expect outcome("update booth set elections = elections || array['mayor']")

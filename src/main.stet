@@ -12,6 +12,7 @@ import ./access { Login }
 import ./accounts
 import ./booths
 import ./database
+import ./recounts
 import ./reports
 import ./revisions
 import ./sites
@@ -25,6 +26,7 @@ claim never uses Db.write except [
   accounts.replace_token,
   revisions.enter,
   revisions.confirm,
+  recounts.record,
 ]
 
 fn add_routes(edit router: http.Router<Login>) {
@@ -32,6 +34,7 @@ fn add_routes(edit router: http.Router<Login>) {
   booths.add_routes(edit router)
   accounts.add_routes(edit router)
   revisions.add_routes(edit router)
+  recounts.add_routes(edit router)
   reports.add_routes(edit router)
   router.health("/healthz", () => true)
 }

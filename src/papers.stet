@@ -19,6 +19,7 @@ pub Totals is Row
 
 pub type Pile = received | handed_out | canceled | found
 pub Pile is Json
+pub Pile is Row
 
 // One of a booth's piles.
 pub data ElectionPile is Json { election: Election, pile: Pile }

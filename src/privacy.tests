@@ -13,7 +13,7 @@ with Keys, KeyChecks = scene.fake_keys()
 fn texts(query: Sql) -> List<Text> { test_db.rows(query).map(row => row[0] else "null") }
 
 // Before you list a new column, make sure that it can't hold a voter or a choice. The only free
-// text is what staff set up. A tally's election has to be one of its booth's.
+// text is what staff set up. A tally's or a recount's election has to be one of its booth's.
 test "the database has these columns, and no others" {
   with_server(() => {
     columns = texts("""
@@ -29,6 +29,8 @@ test "the database has these columns, and no others" {
       "account: id int8, name text, role text, booth_id int8, token_hash bytea",
       "booth: id int8, site_id int8, name text, elections _text",
       "confirmation: booth_id int8, revision int8, confirmed_by int8, confirmed_at timestamptz",
+      "recount: booth_id int8, number int8, revision int8, election text, pile text, count int4, "
+        + "counted_by int8, counted_at timestamptz",
       "revision: booth_id int8, number int8, entered_by int8, entered_at timestamptz",
       "site: id int8, name text",
       "tally: booth_id int8, revision int8, election text, received int4, handed_out int4, "
@@ -51,11 +53,21 @@ test "a voter's name is neither stored nor logged, wherever in a request it's pu
     booth = add_booth(add_site())
     people = [add_official("Ana", booth), add_official("Beto", booth), add_observer("Olga")]
     good = json.object().put("replaces", 0).put("tallies", sheet()).finish()
+    recount = `{"election":"senate","pile":"found","count":412}`
+    bad_bodies = [
+      `{"name":"juanito"}`,
+      `{"juanito":1}`,
+      good.replace("senate", "juanito"),
+      recount.replace("senate", "juanito"),
+      recount.replace("found", "juanito"),
+    ]
+
+    first = "/booths/1/revisions/1"
     since = checkpoint()
     for person in people {
       client = person.with_header("idempotency-key", "juanito").with_header("user-agent", "juanito")
-      for path in ["/booths/1/revisions", "/booths/1/revisions/1/confirmation", "/sites"] {
-        for body in [`{"name":"juanito"}`, `{"juanito":1}`, good.replace("senate", "juanito")] {
+      for path in ["/booths/1/revisions", "{first}/confirmation", "{first}/recounts", "/sites"] {
+        for body in bad_bodies {
           is_allowed = person.name != "Olga" and path != "/sites"
           expect client.post(path, body).status() == if is_allowed { 400 } else { 403 }
         }
@@ -72,6 +84,8 @@ test "a voter's name is neither stored nor logged, wherever in a request it's pu
 
     expect ana.post("/booths/1/revisions?voter=juanito", good).status() == 201
     expect beto.post("/booths/1/revisions/1/confirmation?voter=juanito", "").status() == 201
+    recounter = people[0].with_header("idempotency-key", "juanito 2")
+    expect recounter.post("{first}/recounts?voter=juanito", recount).status() == 201
 
     wait(5m)  // The log sums up some refusals later.
     expect not is_stored("juanito") and not since.was_logged("juanito")

@@ -129,7 +129,7 @@ fn show_revision(_: SignedIn<Login>, edit tx: Tx, booth_id: Int, number: Int) ->
 const max_revisions_each = 1_000
 
 // `replaces` is the latest revision that the official has seen, or 0, so that nobody overwrites a
-// colleague's recount unawares. There's no free text here, in which a voter could be named.
+// colleague's correction unawares. There's no free text here, in which a voter could be named.
 data NewRevision is Json { replaces: Int, tallies: List<Tally> }
 
 // The number of the revision that a change is to reply with.
@@ -190,7 +190,7 @@ fn confirm(official: Official, edit tx: Tx, number: Int, body: http.Body) -> Sav
   http.Noted { note: (), reply: number }
 }
 
-fn not_latest() -> error.Error {
+pub fn not_latest() -> error.Error {
   error.conflict("that isn't the booth's latest revision", code: "not_latest")
 }
 

@@ -6,7 +6,7 @@ import server/scenarios { Reply, TestClient, as_user }
 import server/test_db
 import ./database
 import ./main
-import ./papers { Tally, Totals, sorted, totals }
+import ./papers { Count, Election, Pile, Tally, Totals, sorted, totals }
 
 pub const admin_token: Str = "the admin's token for tests"
 
@@ -65,6 +65,18 @@ pub fn enter(client: TestClient, booth_id: Int, replaces: Int, tallies: List<Tal
 
 pub fn confirm(client: TestClient, booth_id: Int, number: Int) -> Reply {
   client.post("/booths/{booth_id}/revisions/{number}/confirmation", "")
+}
+
+pub fn recount(
+  client: TestClient,
+  booth_id: Int,
+  number: Int,
+  pile: Pile,
+  count: Count,
+  election: Election = "president",
+) -> Reply {
+  body = json.object().put("election", election).put("pile", pile).put("count", count).finish()
+  client.post("/booths/{booth_id}/revisions/{number}/recounts", body)
 }
 
 pub fn add_staff(name: Str) -> TestClient {

@@ -1,0 +1,119 @@
+import keys { KeyChecks }
+import tasks
+import server/scenarios { anonymous }
+import server/test_db
+import ./scene {
+  add_booth, add_observer, add_official, add_site, add_staff, admin, enter, recount, sheet,
+  with_server,
+}
+
+with scenarios
+with Keys, KeyChecks = scene.fake_keys()
+
+test "an observer reads every recount, oldest first, and no total has changed" {
+  with_server(() => {
+    site = add_site()
+    (booth, other) = (add_booth(site), add_booth(site, "Contigua"))
+    (ana, beto) = (add_official("Ana", booth), add_official("Beto", booth))
+    entered = enter(ana, booth, 0, sheet())
+    first = recount(beto, booth, 1, :handed_out, 999_999, "senate")
+    expect first.status() == 201 and first.is_time_near("counted.at", 0s)
+    expect first.body
+      == `{"revision":1,"election":"senate","pile":"handed_out","count":999999,"counted":`
+        + `{"official_id":3,"name":"Beto","at":`
+        + "{first.json_at("counted.at")}\}\}"
+
+    second = recount(ana, booth, 1, :handed_out, 0, "senate")
+    _ = enter(ana, booth, 1, sheet())
+    third = recount(ana, booth, 2, :found, 412)
+    expect third.int_at("revision") == 2 and third.text_at("counted.name") == "Ana"
+
+    (olga, path) = (add_observer("Olga"), "/booths/{booth}/recounts")
+    expect olga.get(path).json_at("items") == "[{first.body},{second.body},{third.body}]"
+    next = olga.get("{path}?limit=2").text_at("next")
+    expect olga.get("{path}?after={next}").json_at("items") == "[{third.body}]"
+    expect olga.get("/booths/{booth}/revisions/1").body == entered.body
+    expect olga.get("/booths/{other}/recounts").json_at("items") == "[]"
+    expect olga.get("/booths/9/recounts").status() == 404 and anonymous().get(path).status() == 401
+  })
+}
+
+test "only a booth's own officials recount, and only on its latest revision" {
+  with_server(() => {
+    site = add_site()
+    (booth, other) = (add_booth(site), add_booth(site, "Contigua"))
+    ana = add_official("Ana", booth)
+    for replaces in [0, 1] { _ = enter(ana, booth, replaces, sheet()) }
+    for client in [add_official("Nora", other), add_observer("Olga"), add_staff("Saúl"), admin()] {
+      expect recount(client, booth, 2, :found, 412).status() == 403
+    }
+
+    expect recount(anonymous(), booth, 2, :found, 412).status() == 401
+    expect recount(ana, 9, 2, :found, 412).status() == 403
+    for number in [0, 3] {
+      expect recount(ana, booth, number, :found, 412).status() == 404
+    }
+
+    stale = recount(ana, booth, 1, :found, 412)
+    expect stale.status() == 409 and stale.text_at("code") == "not_latest"
+    expect test_db.rows("select 1 from recount").is_empty()
+  })
+}
+
+test "a recount is a count of one of the booth's piles, and nothing else" {
+  with_server(() => {
+    booth = add_booth(add_site())
+    ana = add_official("Ana", booth)
+    _ = enter(ana, booth, 0, sheet())
+    path = "/booths/{booth}/revisions/1/recounts"
+    good = `{"election":"president","pile":"found","count":411}`
+    for (part, bad) in [
+      ("president", "mayor"),
+      ("found", "spoiled"),
+      ("411", "-1"),
+      ("411", "1000000"),
+      ("411", "41.1"),
+      (`,"count":411`, ""),
+      (`"count"`, `"note":"Juan took it","count"`),
+    ] {
+      expect ana.post(path, good.replace(part, bad)).status() == 400
+    }
+
+    expect test_db.rows("select 1 from recount").is_empty()
+    expect ana.post(path, good).status() == 201
+  })
+}
+
+test "an official's 1,001st recount is refused, even on a new revision, but not a colleague's first" {
+  with_server(() => {
+    booth = add_booth(add_site())
+    (ana, beto) = (add_official("Ana", booth), add_official("Beto", booth))
+    _ = enter(ana, booth, 0, sheet())
+    with db.Pool = db.new_pool(), db.Db = test_db.of_scene() {
+      db.transaction(tx => tx.execute("""
+        insert into recount select 1, generate_series(1, 999), 1, 'senate', 'found', 412, 2
+        """))
+    }
+
+    expect recount(ana, booth, 1, :found, 412).status() == 201
+    expect enter(ana, booth, 1, sheet()).status() == 201
+    refused = recount(ana, booth, 2, :found, 412)
+    expect refused.status() == 409 and refused.text_at("code") == "too_many_recounts"
+    expect recount(beto, booth, 2, :found, 412).status() == 201
+  })
+}
+
+test "recounts that arrive at once are all kept" {
+  with_server(() => {
+    booth = add_booth(add_site())
+    officials = ["Ana", "Beto", "Caro"].map(name => add_official(name, booth))
+    _ = enter(officials[0], booth, 0, sheet())
+    replies = simulate(only: [], () => {
+      tasks.map_index(3, i => recount(officials[i], booth, 1, :found, 410 + i))
+    })
+
+    listed = admin().get("/booths/{booth}/recounts")
+    expect listed.int_at("items.size") == 3
+    expect replies.all(reply => reply.status() == 201 and listed.body.contains(reply.body))
+  })
+}
