@@ -1,11 +1,12 @@
 // Runs generated evenings on the server and on plain lists. The rules' answers are proved, so the
-// lists are put through those same functions. What's tested is which totals the server gives them.
+// lists are put through those same functions. What's tested is which totals the server gives them,
+// and which recounts stand.
 import json
 import keys { KeyChecks }
 import random
 import server/scenarios { Reply, TestClient }
 import ./explanations { BallotBox }
-import ./papers { Tally, Totals, totals }
+import ./papers { Count, ElectionPile, Pile, Tally, Totals, totals }
 import ./advice
 import ./scene { add_booth, add_observer, add_official, add_site, confirm, enter, with_server }
 import ./status
@@ -27,8 +28,12 @@ table Slip | counted: Totals {
 // A box with no slip balances.
 data Sheet { president: Slip?, senate: Slip?, is_unsorted: Bool }
 
+// A recount that `agrees` finds the pile's latest total, and any other finds one more.
+data Look { is_senate: Bool, pile: Pile, agrees: Bool }
+type Step = enter(Sheet) | confirm | recount(Look)
+
 // One that `is_stale` names the revision before the latest.
-data Action { place: Place, who: Who, sheet: Sheet?, is_stale: Bool }
+data Action { place: Place, who: Who, step: Step, is_stale: Bool = false }
 type Actions = List<Action> where it.size <= 12
 
 fn Sheet.tallies(self) -> List<Tally> {
@@ -47,6 +52,7 @@ fn Sheet.tallies(self) -> List<Tally> {
 }
 
 data Entry { by: Who, tallies: List<Tally>, confirmed_by: Who? = none }
+data Counted { by: Who, revision: Int, of: ElectionPile, count: Count, stands: Bool = true }
 
 data ModelBooth {
   id: Int,
@@ -54,6 +60,7 @@ data ModelBooth {
   place: Place,
   officials: List<TestClient>,
   history: List<Entry> = [],
+  recounts: List<Counted> = [],
 }
 
 fn set_up(site: Int, place: Place) -> ModelBooth {
@@ -68,29 +75,89 @@ fn set_up(site: Int, place: Place) -> ModelBooth {
 
 fn name_of(place: Place, who: Who) -> Text { "{place.name} {who.name}" }
 
-// With a sheet it's an entry, and without one it's a confirmation.
 fn ModelBooth.act(edit self, action: Action) {
-  client = copy @officials[Int(action.who)]
   number = @history.size - if action.is_stale { 1 } else { 0 }
-  if action.sheet is some(sheet) {
-    reply = enter(client, @id, number, sheet.tallies().reversed())
-    expect reply.status() == if action.is_stale { 409 } else { 201 }
-    if not action.is_stale {
-      @history.push(Entry { by: action.who, tallies: sheet.tallies() })
-    }
+  match action.step {
+    :enter(sheet) => @enter(action.who, number, sheet.tallies())
+    :confirm => @confirm(action.who, number)
+    :recount(look) => @recount(action.who, number, look)
+  }
+}
 
-    return
+fn ModelBooth.enter(edit self, who: Who, replaces: Int, tallies: List<Tally>) {
+  reply = enter(@officials[Int(who)], @id, replaces, tallies.reversed())
+  expect reply.status() == if replaces == @history.size { 201 } else { 409 }
+  if replaces != @history.size { return }
+
+  if @history.last() is some(last) {
+    for edit counted in @recounts {
+      (before, after) = (tally_of(last.tallies, counted.of), tally_of(tallies, counted.of))
+      if before.totals.count(counted.of.pile) != after.totals.count(counted.of.pile)
+          or (counted.of.pile is :found and before.is_sorted != after.is_sorted) {
+        counted.stands = false
+      }
+    }
   }
 
+  @history.push(Entry { by: who, tallies })
+}
+
+fn tally_of(tallies: [Tally], pile: ElectionPile) -> Tally {
+  tallies.first_where(tally => tally.election == pile.election) else panic("a sheet has both")
+}
+
+fn ModelBooth.confirm(edit self, who: Who, number: Int) {
   expected = match @history.get(number - 1) {
     none => 404
-    some(entry) if entry.by == action.who => 403
-    some(entry) if action.is_stale or entry.confirmed_by is not none => 409
+    some(entry) if entry.by == who => 403
+    some(entry) if number != @history.size or entry.confirmed_by is not none => 409
     else => 201
   }
 
-  expect confirm(client, @id, number).status() == expected
-  if expected == 201 { @history[number - 1].confirmed_by = action.who }
+  expect confirm(@officials[Int(who)], @id, number).status() == expected
+  if expected == 201 { @history[number - 1].confirmed_by = who }
+}
+
+fn ModelBooth.recount(edit self, who: Who, number: Int, look: Look) {
+  of = ElectionPile {
+    election: if look.is_senate { "senate" } else { "president" },
+    pile: look.pile,
+  }
+
+  total = if @history.last() is some(last) {
+    tally_of(last.tallies, of).totals.count(of.pile)
+  } else {
+    0
+  }
+
+  count = total + if look.agrees { 0 } else { 1 }
+  expected = match @history.get(number - 1) {
+    none => 404
+    some(_) if number != @history.size => 409
+    else => 201
+  }
+
+  reply = scene.recount(@officials[Int(who)], @id, number, of.pile, count, of.election)
+  expect reply.status() == expected
+  if expected == 201 {
+    @recounts.push(Counted { by: who, revision: number, of, count })
+  }
+}
+
+// The piles whose latest recount stands, and does or doesn't agree with the total.
+fn ModelBooth.recounted(self, agrees: Bool) -> List<ElectionPile> {
+  var found = List<ElectionPile>()
+  for box in @boxes() {
+    for pile in Pile.all {
+      of = ElectionPile { election: box.tally.election, pile }
+      latest = @recounts.last_where(counted => counted.of == of) else continue
+      if latest.stands and (latest.count == box.tally.totals.count(pile)) == agrees {
+        found.push(of)
+      }
+    }
+  }
+
+  found
 }
 
 fn ModelBooth.boxes(self) -> List<BallotBox> {
@@ -122,7 +189,11 @@ fn ModelBooth.expect_shown(self, reply: Reply, path: Str, number: Int) {
 fn ModelBooth.expect_report(self, report: Reply, nearby: [BallotBox]) {
   own = @boxes()
   is_confirmed = @history.last() is some(latest) and latest.confirmed_by is not none
-  expect report.text_at("status") == status.of(own.map(box => box.tally), is_confirmed).name
+  (settled, disputed) = (@recounted(agrees: true), @recounted(agrees: false))
+  expect report.json_at("settled") == json.encode(settled)
+  expect report.json_at("disputed") == json.encode(disputed)
+  tallies = own.map(box => box.tally)
+  expect report.text_at("status") == status.of(tallies, is_confirmed, disputed.size > 0).name
   if own.is_empty() {
     expect report.json_at("revision") == "null"
   } else {
@@ -140,6 +211,17 @@ fn ModelBooth.expect_report(self, report: Reply, nearby: [BallotBox]) {
   piles = advice.in_order(own, found).map(recount => json.encode(recount))
   expect report.json_at("recount_first") == (piles.first() else "null")
   expect report.json_at("recount_next") == "[{piles[min(1, piles.size)..].join(",")}]"
+}
+
+fn ModelBooth.expect_recounts(self, listed: Reply) {
+  expect listed.int_at("items.size") == @recounts.size
+  for i, counted in @recounts {
+    expect listed.int_at("items.{i}.revision") == counted.revision
+    expect listed.text_at("items.{i}.election") == counted.of.election
+    expect listed.text_at("items.{i}.pile") == counted.of.pile.name
+    expect listed.int_at("items.{i}.count") == counted.count
+    expect listed.text_at("items.{i}.counted.name") == name_of(@place, counted.by)
+  }
 }
 
 fn run_evening(actions: [Action]) {
@@ -160,6 +242,7 @@ fn run_evening(actions: [Action]) {
       listed = olga.get("/booths/{booth.id}/revisions")
       expect listed.int_at("items.size") == booth.history.size
       for i in 0..booth.history.size { booth.expect_shown(listed, "items.{i}", i + 1) }
+      booth.expect_recounts(olga.get("/booths/{booth.id}/recounts"))
     }
   })
 }
@@ -182,7 +265,7 @@ test "the same holds through a long evening" {
     Action {
       place: Place.all[rng.below(3)],
       who: Who.all[rng.below(2)],
-      sheet: if rng.below(2) == 0 { sheet } else { none },
+      step: if rng.below(2) == 0 { :enter(sheet) } else { :confirm },
       is_stale: rng.below(6) == 0,
     }
   }))
@@ -193,7 +276,38 @@ test "the same holds when strays could be in our other box, a neighbor's or one 
   opposite = Sheet { president: :over, senate: :short, is_unsorted: true }
   run_evening(
     [(Place.ours, strays), (Place.far, opposite), (Place.next, opposite)].map(((place, sheet)) => {
-      Action { place, who: :first, sheet, is_stale: false }
+      Action { place, who: :first, step: :enter(sheet) }
     })
   )
+}
+
+// Two neighbors recount often, and seldom change more than one box.
+test "the same holds through an evening of recounts" {
+  set_time_limit(120s)
+  var rng = random.new(2028), sheet = Sheet { president: :short, senate: none, is_unsorted: false }
+  run_evening(List.filled_by(200, _ => {
+    step: Step = match rng.below(10) {
+      0 => {
+        sheet.president = Slip.all.get(rng.below(6))
+        :enter(sheet)
+      }
+      1 => {
+        sheet.is_unsorted = rng.below(3) == 0
+        :enter(sheet)
+      }
+      2 => :confirm
+      else => :recount(Look {
+        is_senate: rng.below(5) == 0,
+        pile: Pile.all[rng.below(4)],
+        agrees: rng.below(8) > 0,
+      })
+    }
+
+    Action {
+      place: Place.all[rng.below(2)],
+      who: Who.all[rng.below(2)],
+      step,
+      is_stale: rng.below(12) == 0,
+    }
+  }))
 }

@@ -9,7 +9,8 @@ import server/row
 import server/verbs { Verbs }
 import ./access { Login, Official }
 import ./booths
-import ./papers { Count, Election, Pile }
+import ./papers { Count, Election, ElectionPile, Pile }
+import ./piles { Standing }
 import ./revisions { Signature }
 import ./sites { Paging }
 
@@ -45,6 +46,31 @@ fn list_recounts(_: SignedIn<Login>, edit tx: Tx, booth_id: Int, paging: Paging)
   _ = booths.find(edit tx, booth_id)
   page = tx.page<Numbered>(at_booth(booth_id), "number", paging.page())
   Page { items: page.items.map(item => item.recount), next: page.next }
+}
+
+data PileCount is Row { election: Election, pile: Pile, count: Count }
+
+// A pile's latest recount stands until a revision changes what was counted. Every later revision is
+// looked at, and not just the last, since a recount doesn't come back if the total does.
+pub fn standing(edit tx: Tx, booth_id: Int) -> Standing {
+  rows = tx.all<PileCount>("""
+    select election, pile, count
+    from (
+        select distinct on (election, pile) * from {access.recounts()} where booth_id = {booth_id}
+        order by election, pile, number desc) latest
+      join {access.tallies()} counted using (booth_id, revision, election)
+    where not exists (
+      select 1 from {access.tallies()} later
+      where later.booth_id = {booth_id} and later.election = latest.election
+        and later.revision > latest.revision
+        and case latest.pile
+          when 'received' then later.received <> counted.received
+          when 'handed_out' then later.handed_out <> counted.handed_out
+          when 'canceled' then later.canceled <> counted.canceled
+          when 'found' then later.found <> counted.found or later.is_sorted <> counted.is_sorted
+        end)
+    """)
+  Map.of(rows, each => (ElectionPile { election: each.election, pile: each.pile }, each.count))
 }
 
 // ## Recording

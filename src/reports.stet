@@ -8,7 +8,9 @@ import ./access { Login }
 import ./advice
 import ./booths { Booth }
 import ./explanations { BallotBox, Explanation }
-import ./papers { ElectionPile, adds_up }
+import ./papers { ElectionPile, Pile, adds_up }
+import ./piles { Standing }
+import ./recounts
 import ./revisions { Revision }
 import ./status { Status }
 
@@ -23,6 +25,8 @@ data Report {
   status: Status,
   recount_first: ElectionPile?,
   recount_next: List<ElectionPile>,
+  settled: List<ElectionPile>,
+  disputed: List<ElectionPile>,
   explanations: List<Suggestion>,
   revision: Revision?,
 }
@@ -32,7 +36,7 @@ Report is Json { writes_null = true }
 fn show_report(_: SignedIn<Login>, edit tx: Tx, booth_id: Int) -> Report {
   booth = booths.find(edit tx, booth_id)
   latest = revisions.find(edit tx, booth_id, revisions.latest_number(edit tx, booth_id))
-  report_of(booth, latest, boxes_near(edit tx, booth))
+  report_of(booth, latest, recounts.standing(edit tx, booth_id), boxes_near(edit tx, booth))
 }
 
 // Returns the boxes in the latest revision, confirmed or not, of each other booth at the site.
@@ -46,19 +50,38 @@ fn boxes_near(edit tx: Tx, own: Booth) -> List<BallotBox> {
     """)
 }
 
-// All that a report says of the booth is worked out from the one revision that it shows.
-fn report_of(booth: Booth, revision: Revision?, nearby: [BallotBox]) -> Report {
+// All that a report says of the booth is worked out from the one revision that it shows, and
+// the recounts that stand at that revision.
+fn report_of(booth: Booth, revision: Revision?, standing: Standing, nearby: [BallotBox]) -> Report {
   claim result.booth == booth and result.revision == revision
   claim (result.status is :awaiting_totals) == boxes_in(booth, revision).is_empty()
   claim (result.status is :mismatch) == (revision is some(shown) and not all_add_up(shown))
+  claim (result.status is :disputed)
+    == (revision is some(shown) and all_add_up(shown) and has_dispute(shown, standing))
   claim (result.status is :awaiting_sorting)
-    == (revision is some(shown) and all_add_up(shown) and not all_sorted(shown))
+    == (revision is some(shown)
+      and all_add_up(shown)
+      and not has_dispute(shown, standing)
+      and not all_sorted(shown))
   claim (result.status is :accounted_for)
     == (revision is some(shown)
       and shown.tallies.size > 0
       and all_add_up(shown)
+      and not has_dispute(shown, standing)
       and all_sorted(shown)
       and shown.confirmed is not none)
+
+  claim every each: ElectionPile {
+    result.settled.has(each) == any box in boxes_in(booth, revision) {
+      box.tally.election == each.election and piles.is_settled(box.tally, each.pile, standing)
+    }
+  }
+
+  claim every each: ElectionPile {
+    result.disputed.has(each) == any box in boxes_in(booth, revision) {
+      box.tally.election == each.election and piles.is_disputed(box.tally, each.pile, standing)
+    }
+  }
 
   claim every suggestion in result.explanations {
     explanations.is_sound(suggestion.explanation.value, boxes_in(booth, revision), nearby)
@@ -85,16 +108,20 @@ fn report_of(booth: Booth, revision: Revision?, nearby: [BallotBox]) -> Report {
   }
 
   own = boxes_in(booth, revision)
+  tallies = own.map(box => box.tally)
+  (settled, disputed) = (piles.settled(tallies, standing), piles.disputed(tallies, standing))
   is_confirmed = revision is some(latest) and latest.confirmed is not none
   found = explanations.explain(own, nearby)
-  piles = advice.in_order(own, found)
+  advised = advice.in_order(own, found)
   proof if found.size > 0 { advice.points_somewhere(found[0], own, nearby) }
 
   Report {
     booth,
-    status: status.of(own.map(box => box.tally), is_confirmed),
-    recount_first: piles.first(),
-    recount_next: piles[min(1, piles.size)..],
+    status: status.of(tallies, is_confirmed, has_dispute: not disputed.is_empty()),
+    recount_first: advised.first(),
+    recount_next: advised[min(1, advised.size)..],
+    settled,
+    disputed,
     explanations: found.map(each => Suggestion {
       message: each.message(),
       explanation: Flat(each),
@@ -129,6 +156,12 @@ spec fn all_add_up(shown: Revision) -> Bool {
 
 spec fn all_sorted(shown: Revision) -> Bool {
   every tested in shown.tallies { tested.tally.value.is_sorted }
+}
+
+spec fn has_dispute(shown: Revision, standing: Standing) -> Bool {
+  any tested in shown.tallies {
+    any pile: Pile { piles.is_disputed(tested.tally.value, pile, standing) }
+  }
 }
 
 // The recount is of an election that doesn't balance in that revision.

@@ -1,10 +1,10 @@
 import keys { KeyChecks }
 import server/scenarios { Reply, anonymous }
 import server/test_db
-import ./papers { sorted, totals, unsorted }
+import ./papers { Pile, sorted, totals, unsorted }
 import ./scene {
-  add_booth, add_observer, add_official, add_site, admin, balanced, confirm, enter, sheet,
-  with_server,
+  add_booth, add_observer, add_official, add_site, admin, balanced, basica, confirm, enter, listing,
+  recount, sheet, with_server,
 }
 
 with scenarios
@@ -89,5 +89,81 @@ test "strays are looked for in the latest totals of the same site's booths" {
     _ = enter(nora, next, 2, sheet())
     expect report(ours).int_at("explanations.size") == 0
     expect report(next).text_at("status") == "awaiting_confirmation"
+  })
+}
+
+// ## Recounts
+
+test "a booth that balances is disputed until its pile's latest recount agrees" {
+  with_server(() => {
+    booth = basica(balanced())
+    expect booth.report().text_at("status") == "accounted_for"
+
+    _ = recount(booth.beto, booth.id, 1, :canceled, 337)
+    seen = booth.report()
+    expect seen.text_at("status") == "disputed"
+    expect seen.json_at("disputed") == `[{"election":"president","pile":"canceled"}]`
+    expect seen.json_at("recount_first") == "null" and seen.json_at("recount_next") == "[]"
+
+    _ = recount(booth.ana, booth.id, 1, :canceled, 338)
+    after = booth.report()
+    expect after.text_at("status") == "accounted_for"
+    expect after.json_at("settled") == listing([:canceled]) and after.json_at("disputed") == "[]"
+    expect admin().get("/booths/{booth.id}/recounts").int_at("items.size") == 2
+  })
+}
+
+test "a dispute ranks after a mismatch, and ahead of sorting and confirming" {
+  with_server(() => {
+    booth = basica(totals(750, 412, 338, 411), is_sorted: false)
+    _ = recount(booth.beto, booth.id, 1, :received, 751)
+    expect booth.report().text_at("status") == "mismatch"
+    _ = enter(booth.ana, booth.id, 1, [
+      unsorted("president", balanced()),
+      sorted("senate", balanced()),
+    ])
+    expect booth.report().text_at("status") == "disputed"
+  })
+}
+
+test "a recount that would close the gap changes no total, and the booth is still a mismatch" {
+  with_server(() => {
+    booth = basica(totals(750, 412, 338, 411))
+    before = booth.report().json_at("revision")
+    _ = recount(booth.beto, booth.id, 1, :found, 412)
+    seen = booth.report()
+    expect seen.text_at("status") == "mismatch" and seen.json_at("revision") == before
+  })
+}
+
+test "a recount ends with a change to its own total, and doesn't come back with it" {
+  (changed, agrees) = (each(Pile.all), each(true, false))
+  with_server(() => {
+    booth = basica(balanced())
+    extra = if agrees { 0 } else { 1 }
+    for pile in Pile.all.reversed() {
+      _ = recount(booth.beto, booth.id, 1, pile, balanced().count(pile) + extra)
+    }
+
+    (list, other) = if agrees { ("settled", "disputed") } else { ("disputed", "settled") }
+    expect booth.report().json_at(list) == listing([:received, :handed_out, :canceled, :found])
+    for i, president in [balanced().replacing(changed, balanced().count(changed) + 1), balanced()] {
+      booth.revise(i + 2, president)
+      seen = booth.report()
+      expect seen.json_at(list) == listing(Pile.all.filter(pile => pile != changed))
+      expect seen.json_at(other) == "[]"
+    }
+  })
+}
+
+test "piles are listed in the booth's order of elections" {
+  with_server(() => {
+    booth = scene.post_booth(add_site(), "Básica", ["senate", "president"]).int_at("id")
+    ana = add_official("Ana", booth)
+    _ = enter(ana, booth, 0, sheet())
+    _ = recount(ana, booth, 1, :received, 750)
+    _ = recount(ana, booth, 1, :found, 412, "senate")
+    expect report(booth).json_at("settled")
+      == `[{"election":"senate","pile":"found"},{"election":"president","pile":"received"}]`
   })
 }

@@ -82,3 +82,29 @@ pub fn recount(
 pub fn add_staff(name: Str) -> TestClient {
   add_account(name, json.object().put("name", name).put("role", "staff").finish())
 }
+
+// Básica and its officials, as the tests of recounts and closures start.
+pub data Basica { site: Int, id: Int, ana: TestClient, beto: TestClient }
+
+// Ana has entered these totals for president, and Beto has confirmed them. Senate balances.
+pub fn basica(president: Totals, is_sorted: Bool = true) -> Basica {
+  site = add_site()
+  id = add_booth(site)
+  booth = Basica { site, id, ana: add_official("Ana", id), beto: add_official("Beto", id) }
+  booth.revise(1, president, is_sorted)
+  booth
+}
+
+// Ana enters the revision with this number, and Beto confirms it.
+pub fn Basica.revise(self, number: Int, president: Totals, is_sorted: Bool = true) {
+  tally = Tally { election: "president", totals: president, is_sorted }
+  expect enter(@ana, @id, number - 1, [tally, sorted("senate", balanced())]).status() == 201
+  expect confirm(@beto, @id, number).status() == 201
+}
+
+pub fn Basica.report(self) -> Reply { admin().get("/booths/{@id}/report") }
+
+// A report's JSON for these piles of president's.
+pub fn listing(piles: List<Pile>) -> Text {
+  json.encode(piles.map(pile => papers.ElectionPile { election: "president", pile }))
+}

@@ -5,6 +5,7 @@ import ./papers { Tally, adds_up }
 pub type Status =
   | awaiting_totals
   | mismatch
+  | disputed
   | awaiting_sorting
   | awaiting_confirmation
   | accounted_for
@@ -12,23 +13,29 @@ pub type Status =
 pub Status is Json
 
 // `tallies` are those of the booth's latest revision, so there are none until it has one.
-pub fn of(tallies: [Tally], is_confirmed: Bool) -> Status {
+pub fn of(tallies: [Tally], is_confirmed: Bool, has_dispute: Bool) -> Status {
   claim (result is :awaiting_totals) == (tallies.size == 0)
   claim (result is :mismatch) == any tally in tallies { not adds_up(tally.totals) }
+  claim (result is :disputed)
+    == (has_dispute and tallies.size > 0 and every tally in tallies { adds_up(tally.totals) })
   claim (result is :awaiting_sorting)
-    == ((every tally in tallies { adds_up(tally.totals) })
+    == (not has_dispute
+      and (every tally in tallies { adds_up(tally.totals) })
       and any tally in tallies { not tally.is_sorted })
   claim (result is :awaiting_confirmation)
     == (not is_confirmed
+      and not has_dispute
       and tallies.size > 0
       and every tally in tallies { adds_up(tally.totals) and tally.is_sorted })
   claim (result is :accounted_for)
     == (is_confirmed
+      and not has_dispute
       and tallies.size > 0
       and every tally in tallies { adds_up(tally.totals) and tally.is_sorted })
 
   if tallies.is_empty() { return :awaiting_totals }
   if not papers.all_balance(tallies) { return :mismatch }
+  if has_dispute { return :disputed }
 
   // In an unsorted box, another election's stray paper could be standing in for a missing one.
   if not tallies.all(tally => tally.is_sorted) { return :awaiting_sorting }
