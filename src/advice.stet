@@ -28,9 +28,19 @@ spec fn is_explained(recount: ElectionPile, own: [BallotBox], found: [Explanatio
 }
 
 // The pile's total is part of a balance that's off.
-spec fn is_in_doubt(totals: Totals, pile: Pile) -> Bool {
+pub spec fn is_in_doubt(totals: Totals, pile: Pile) -> Bool {
   (pile is not :found and totals.received != totals.handed_out + totals.canceled)
     or (pile is :handed_out | :found and totals.handed_out != totals.found)
+}
+
+// Some pile in a balance that's off isn't settled yet.
+pub spec fn has_doubt(own: [BallotBox], settled: [ElectionPile]) -> Bool {
+  any box in own {
+    any pile: Pile {
+      is_in_doubt(box.tally.totals, pile)
+        and not settled.has(ElectionPile { election: box.tally.election, pile })
+    }
+  }
 }
 
 // If one miscount could be all that's wrong, it's in this pile. But the totals can't tell a slip in
@@ -95,6 +105,15 @@ pub fn in_order(own: [BallotBox], found: [Explanation]) -> List<ElectionPile> {
   claim every recount in result {
     is_explained(recount, own, found) or any box in own {
       box.tally.election == recount.election and is_in_doubt(box.tally.totals, recount.pile)
+    }
+  }
+
+  // Every pile in a balance that's off is listed, so none is skipped on the way to a closure.
+  claim every box in own {
+    every pile: Pile {
+      if is_in_doubt(box.tally.totals, pile) {
+        result.has(ElectionPile { election: box.tally.election, pile })
+      }
     }
   }
 

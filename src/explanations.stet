@@ -3,7 +3,7 @@
 import json { Json }
 import sql { Row }
 import ./digits
-import ./papers { Count, Pile, Tally, Totals, adds_up }
+import ./papers { Count, ElectionPile, Pile, Tally, Totals, adds_up }
 
 // One election's box at one booth, with its tally in that booth's latest revision.
 pub data BallotBox { booth_id: Int, booth_name: Text, revision: Int, tally: Tally }
@@ -105,6 +105,23 @@ spec fn is_digit_swap(slip: SwappedDigits) -> Bool {
     }
 }
 
+// The explanation would alter a total that a recount has borne out. That doesn't rule out a wrong
+// box, whose strays would only be counted again.
+pub spec fn is_ruled_out(explanation: Explanation, settled: [ElectionPile]) -> Bool {
+  match explanation {
+    :wrong_box(_) => false
+    :swapped_totals(slip) => alters_any(slip.what_if, settled)
+    :swapped_digits(slip) => alters_any(slip.what_if, settled)
+  }
+}
+
+spec fn alters_any(what_if: WhatIf, piles: [ElectionPile]) -> Bool {
+  any each in piles {
+    each.election == what_if.box.tally.election
+      and what_if.would_be.count(each.pile) != what_if.box.tally.totals.count(each.pile)
+  }
+}
+
 // ## Finding explanations
 
 // Returns the explanations for a booth's `own` boxes. `nearby` has those of the site's other
@@ -120,6 +137,27 @@ pub fn explain(own: [BallotBox], nearby: [BallotBox]) -> List<Explanation> {
   }
 
   wrong_boxes_within(own) + wrong_boxes_between(own, nearby) + total_swaps(own) + digit_swaps(own)
+}
+
+// Leaves out the explanations that a recount of the booth's own piles has ruled out.
+pub fn remaining(found: [Explanation], settled: [ElectionPile]) -> List<Explanation> {
+  claim every explanation: Explanation {
+    result.has(explanation) == (found.has(explanation) and not is_ruled_out(explanation, settled))
+  }
+
+  found.filter(explanation => match explanation {
+    :wrong_box(_) => true
+    :swapped_totals(slip) => slip.what_if.keeps(settled)
+    :swapped_digits(slip) => slip.what_if.keeps(settled)
+  })
+}
+
+fn WhatIf.keeps(self, piles: [ElectionPile]) -> Bool {
+  claim result == not alters_any(self, piles)
+
+  piles
+    .filter(each => each.election == @box.tally.election)
+    .all(each => @would_be.count(each.pile) == @box.tally.totals.count(each.pile))
 }
 
 fn wrong_boxes_within(own: [BallotBox]) -> List<Explanation> {

@@ -200,7 +200,7 @@ fn ModelBooth.expect_report(self, report: Reply, nearby: [BallotBox]) {
     @expect_shown(report, "revision", @history.size)
   }
 
-  found = explanations.explain(own, nearby)
+  found = explanations.remaining(explanations.explain(own, nearby), settled)
   expect report.int_at("explanations.size") == found.size
   for i, explanation in found {
     (shown, message) = (report.json_at("explanations.{i}"), json.quote(explanation.message()))
@@ -208,7 +208,8 @@ fn ModelBooth.expect_report(self, report: Reply, nearby: [BallotBox]) {
     expect shown.replace(`"message":` + message + ",", "") == json.encode(explanation)
   }
 
-  piles = advice.in_order(own, found).map(recount => json.encode(recount))
+  advised = advice.in_order(own, found).filter(each => not settled.has(each))
+  piles = advised.map(each => json.encode(each))
   expect report.json_at("recount_first") == (piles.first() else "null")
   expect report.json_at("recount_next") == "[{piles[min(1, piles.size)..].join(",")}]"
 }

@@ -86,23 +86,30 @@ fn report_of(booth: Booth, revision: Revision?, standing: Standing, nearby: [Bal
   claim every suggestion in result.explanations {
     explanations.is_sound(suggestion.explanation.value, boxes_in(booth, revision), nearby)
       and not explanations.offsets_elections(suggestion.explanation.value)
+      and not explanations.is_ruled_out(suggestion.explanation.value, result.settled)
   }
 
   claim every explanation: Explanation {
-    if explanations.is_sound(explanation, boxes_in(booth, revision), nearby) {
+    if explanations.is_sound(explanation, boxes_in(booth, revision), nearby)
+        and not explanations.is_ruled_out(explanation, result.settled) {
       any suggestion in result.explanations { suggestion.explanation.value == explanation }
     }
   }
 
-  claim (result.recount_first is not none) == (result.status is :mismatch)
+  claim (result.recount_first is not none)
+    == advice.has_doubt(boxes_in(booth, revision), result.settled)
   claim if result.recount_first is some(first) { is_of_mismatch(first, revision) }
   claim every recount in result.recount_next { is_of_mismatch(recount, revision) }
   claim if result.recount_first is some(first) {
     offered = result.explanations.map(suggestion => suggestion.explanation.value)
     [first] + result.recount_next == advice.in_order(boxes_in(booth, revision), offered)
+      .filter(each => not result.settled.has(each))
   }
 
-  claim if result.explanations.first() is some(suggestion) {
+  // Only a wrong box is still offered once a pile that it points to is settled.
+  claim if result.explanations.first() is some(suggestion) and every each in result.settled {
+    not advice.points_to(suggestion.explanation.value, each, boxes_in(booth, revision))
+  } {
     result.recount_first is some(first)
       and advice.points_to(suggestion.explanation.value, first, boxes_in(booth, revision))
   }
@@ -111,8 +118,8 @@ fn report_of(booth: Booth, revision: Revision?, standing: Standing, nearby: [Bal
   tallies = own.map(box => box.tally)
   (settled, disputed) = (piles.settled(tallies, standing), piles.disputed(tallies, standing))
   is_confirmed = revision is some(latest) and latest.confirmed is not none
-  found = explanations.explain(own, nearby)
-  advised = advice.in_order(own, found)
+  found = explanations.remaining(explanations.explain(own, nearby), settled)
+  advised = advice.in_order(own, found).filter(each => not settled.has(each))
   proof if found.size > 0 { advice.points_somewhere(found[0], own, nearby) }
 
   Report {

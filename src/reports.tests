@@ -3,8 +3,8 @@ import server/scenarios { Reply, anonymous }
 import server/test_db
 import ./papers { Pile, sorted, totals, unsorted }
 import ./scene {
-  add_booth, add_observer, add_official, add_site, admin, balanced, basica, confirm, enter, listing,
-  recount, sheet, with_server,
+  add_booth, add_observer, add_official, add_site, admin, advised, balanced, basica, confirm, enter,
+  listing, recount, sheet, with_server,
 }
 
 with scenarios
@@ -165,5 +165,61 @@ test "piles are listed in the booth's order of elections" {
     _ = recount(ana, booth, 1, :found, 412, "senate")
     expect report(booth).json_at("settled")
       == `[{"election":"senate","pile":"found"},{"election":"president","pile":"received"}]`
+  })
+}
+
+test "a recount rules out swapped digits, until another disputes it" {
+  with_server(() => {
+    booth = basica(totals(750, 412, 338, 421))
+    before = booth.report()
+    expect before.int_at("explanations.0.what_if.would_be.found") == 412
+
+    _ = recount(booth.ana, booth.id, 1, :found, 421)
+    expect booth.report().json_at("explanations") == "[]"
+    expect advised(booth.report()) == listing([:handed_out])
+
+    _ = recount(booth.ana, booth.id, 1, :found, 412)
+    after = booth.report()
+    expect after.json_at("disputed") == listing([:found])
+    expect advised(after) == listing([:found, :handed_out])
+    expect after.json_at("explanations") == before.json_at("explanations")
+  })
+}
+
+test "a recount of either pile rules out swapped totals" {
+  (pile, count, left) = each(
+    (Pile.handed_out, 338, listing([:found])),
+    (Pile.canceled, 412, listing([:found, :handed_out])),
+  )
+  with_server(() => {
+    booth = basica(totals(750, 338, 412, 412))
+    expect booth.report().text_at("explanations.0.kind") == "swapped_totals"
+    expect advised(booth.report()) == listing([:handed_out, :canceled, :found])
+
+    _ = recount(booth.ana, booth.id, 1, pile, count)
+    expect booth.report().json_at("explanations") == "[]" and advised(booth.report()) == left
+  })
+}
+
+test "a swap is still offered once another pile, or another election's, is settled" {
+  with_server(() => {
+    booth = basica(totals(750, 412, 338, 421))
+    before = booth.report().json_at("explanations")
+    _ = recount(booth.ana, booth.id, 1, :handed_out, 412)
+    _ = recount(booth.ana, booth.id, 1, :found, 412, "senate")
+    expect booth.report().json_at("explanations") == before
+    expect advised(booth.report()) == listing([:found])
+  })
+}
+
+test "a wrong box is still offered once a box is settled, and the other box is advised first" {
+  with_server(() => {
+    booth = add_booth(add_site())
+    ana = add_official("Ana", booth)
+    (short, over) = (totals(750, 412, 338, 410), totals(750, 412, 338, 414))
+    _ = enter(ana, booth, 0, [sorted("president", short), unsorted("senate", over)])
+    _ = recount(ana, booth, 1, :found, 414, "senate")
+    expect report(booth).text_at("explanations.0.kind") == "wrong_box"
+    expect report(booth).json_at("recount_first") == `{"election":"president","pile":"found"}`
   })
 }

@@ -108,3 +108,9 @@ pub fn Basica.report(self) -> Reply { admin().get("/booths/{@id}/report") }
 pub fn listing(piles: List<Pile>) -> Text {
   json.encode(piles.map(pile => papers.ElectionPile { election: "president", pile }))
 }
+
+// The piles that a report advises recounting, in order, as `listing` writes them.
+pub fn advised(report: Reply) -> Text {
+  (first, next) = (report.json_at("recount_first"), report.json_at("recount_next"))
+  if first == "null" { next } else if next == "[]" { "[{first}]" } else { "[{first},{next[1..]}" }
+}
