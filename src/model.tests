@@ -160,6 +160,24 @@ fn ModelBooth.recounted(self, agrees: Bool) -> List<ElectionPile> {
   found
 }
 
+// This is from the ticket's rule for closing, and doesn't ask the code.
+fn ModelBooth.next_step(self) -> Text? {
+  latest = try @history.last()
+  var in_doubt = List<ElectionPile>()
+  for Tally { election, totals: t, .. } in latest.tallies {
+    var off = List<Pile>()
+    if t.received != t.handed_out + t.canceled { off += [:received, :handed_out, :canceled] }
+    if t.handed_out != t.found { off += [:handed_out, :found] }
+    in_doubt += off.map(pile => ElectionPile { election, pile })
+  }
+
+  if in_doubt.is_empty() { return none }
+  if latest.tallies.any(tally => not tally.is_sorted) { return "sort" }
+  if not @recounted(agrees: false).is_empty() { return "resolve" }
+  if in_doubt.any(pile => not @recounted(agrees: true).has(pile)) { return "recount" }
+  if latest.confirmed_by is none { "confirm" } else { "close" }
+}
+
 fn ModelBooth.boxes(self) -> List<BallotBox> {
   latest = @history.last() else return []
   latest.tallies.map(tally => {
@@ -194,6 +212,8 @@ fn ModelBooth.expect_report(self, report: Reply, nearby: [BallotBox]) {
   expect report.json_at("disputed") == json.encode(disputed)
   tallies = own.map(box => box.tally)
   expect report.text_at("status") == status.of(tallies, is_confirmed, disputed.size > 0).name
+  expect report.json_at("next_step")
+    == if @next_step() is some(step) { json.quote(step) } else { "null" }
   if own.is_empty() {
     expect report.json_at("revision") == "null"
   } else {

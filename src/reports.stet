@@ -12,7 +12,7 @@ import ./papers { ElectionPile, Pile, adds_up }
 import ./piles { Standing }
 import ./recounts
 import ./revisions { Revision }
-import ./status { Status }
+import ./status { NextStep, Status }
 
 pub fn add_routes(edit router: http.Router<Login>) {
   router.query("GET /booths/:booth_id/report", show_report)
@@ -23,6 +23,7 @@ data Suggestion is Json { message: Text, explanation: Flat<Explanation> }
 data Report {
   booth: Booth,
   status: Status,
+  next_step: NextStep?,
   recount_first: ElectionPile?,
   recount_next: List<ElectionPile>,
   settled: List<ElectionPile>,
@@ -70,6 +71,11 @@ fn report_of(booth: Booth, revision: Revision?, standing: Standing, nearby: [Bal
       and not has_dispute(shown, standing)
       and all_sorted(shown)
       and shown.confirmed is not none)
+
+  claim (result.next_step is not none) == (result.status is :mismatch)
+  claim if result.next_step is some(step) and revision is some(shown) {
+    step == step_for(shown, standing)
+  }
 
   claim every each: ElectionPile {
     result.settled.has(each) == any box in boxes_in(booth, revision) {
@@ -122,9 +128,15 @@ fn report_of(booth: Booth, revision: Revision?, standing: Standing, nearby: [Bal
   advised = advice.in_order(own, found).filter(each => not settled.has(each))
   proof if found.size > 0 { advice.points_somewhere(found[0], own, nearby) }
 
+  is_disputed = not disputed.is_empty()
+  current = status.of(tallies, is_confirmed, is_disputed)
+  is_sorted = tallies.all(tally => tally.is_sorted)
+  step = status.next_step(is_sorted, is_disputed, has_advice: not advised.is_empty(), is_confirmed)
+
   Report {
     booth,
-    status: status.of(tallies, is_confirmed, has_dispute: not disputed.is_empty()),
+    status: current,
+    next_step: if current is :mismatch { step } else { none },
     recount_first: advised.first(),
     recount_next: advised[min(1, advised.size)..],
     settled,
@@ -169,6 +181,25 @@ spec fn has_dispute(shown: Revision, standing: Standing) -> Bool {
   any tested in shown.tallies {
     any pile: Pile { piles.is_disputed(tested.tally.value, pile, standing) }
   }
+}
+
+// Every pile in a balance that's off is settled.
+spec fn is_gap_settled(shown: Revision, standing: Standing) -> Bool {
+  every tested in shown.tallies {
+    every pile: Pile {
+      if advice.is_in_doubt(tested.tally.value.totals, pile) {
+        piles.is_settled(tested.tally.value, pile, standing)
+      }
+    }
+  }
+}
+
+// This is said without the advice, so it also shows that no neighbor has a say in the next step.
+spec fn step_for(shown: Revision, standing: Standing) -> NextStep {
+  if not all_sorted(shown) { return :sort }
+  if has_dispute(shown, standing) { return :resolve }
+  if not is_gap_settled(shown, standing) { return :recount }
+  if shown.confirmed is none { :confirm } else { :close }
 }
 
 // The recount is of an election that doesn't balance in that revision.

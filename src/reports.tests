@@ -104,6 +104,7 @@ test "a booth that balances is disputed until its pile's latest recount agrees" 
     expect seen.text_at("status") == "disputed"
     expect seen.json_at("disputed") == `[{"election":"president","pile":"canceled"}]`
     expect seen.json_at("recount_first") == "null" and seen.json_at("recount_next") == "[]"
+    expect seen.json_at("next_step") == "null"
 
     _ = recount(booth.ana, booth.id, 1, :canceled, 338)
     after = booth.report()
@@ -221,5 +222,29 @@ test "a wrong box is still offered once a box is settled, and the other box is a
     _ = recount(ana, booth, 1, :found, 414, "senate")
     expect report(booth).text_at("explanations.0.kind") == "wrong_box"
     expect report(booth).json_at("recount_first") == `{"election":"president","pile":"found"}`
+  })
+}
+
+test "a mismatch's next step is the first of sort, resolve, recount, confirm and close" {
+  with_server(() => {
+    short = totals(750, 412, 338, 411)
+    booth = basica(short, is_sorted: false)
+    _ = recount(booth.ana, booth.id, 1, :canceled, 337, "senate")
+    expect booth.report().text_at("next_step") == "sort"
+
+    // The disputed pile is in no balance that's off, so it isn't advised.
+    _ = enter(booth.ana, booth.id, 1, sheet(short))
+    expect booth.report().text_at("next_step") == "resolve"
+    expect advised(booth.report()) == listing([:found, :handed_out])
+
+    _ = recount(booth.ana, booth.id, 2, :canceled, 338, "senate")
+    for pile in [Pile.found, Pile.handed_out] {
+      expect booth.report().text_at("next_step") == "recount"
+      _ = recount(booth.ana, booth.id, 2, pile, short.count(pile))
+    }
+
+    expect booth.report().text_at("next_step") == "confirm"
+    _ = confirm(booth.beto, booth.id, 2)
+    expect booth.report().text_at("next_step") == "close"
   })
 }

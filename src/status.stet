@@ -41,3 +41,20 @@ pub fn of(tallies: [Tally], is_confirmed: Bool, has_dispute: Bool) -> Status {
   if not tallies.all(tally => tally.is_sorted) { return :awaiting_sorting }
   if is_confirmed { :accounted_for } else { :awaiting_confirmation }
 }
+
+pub type NextStep = sort | resolve | recount | confirm | close
+pub NextStep is Json
+
+// What the officials of a booth that's a mismatch have to do.
+pub table next_step(
+  is_sorted: Bool,
+  has_dispute: Bool,
+  has_advice: Bool,
+  is_confirmed: Bool,
+) -> NextStep {
+  false | _    | _    | _     => :sort
+  _     | true | _    | _     => :resolve
+  _     | _    | true | _     => :recount
+  _     | _    | _    | false => :confirm
+  _     | _    | _    | _     => :close
+}
