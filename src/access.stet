@@ -174,3 +174,12 @@ pub fn recounts() -> sql.Rows<Recounts> { Recounts.rows().read_only() }
 pub fn Official.recounts(self) -> sql.Writable<Recounts, sql.Everyone> {
   Recounts.rows().restrict_to("booth_id = {@booth_id} and counted_by = {@id}")
 }
+
+pub type Closures {}
+Closures is tables.Shared { name = "closure" }
+
+pub fn closures() -> sql.Rows<Closures> { Closures.rows().read_only() }
+
+pub fn Official.closures(self) -> sql.Writable<Closures, sql.Everyone> {
+  Closures.rows().restrict_to("booth_id = {@booth_id} and closed_by = {@id}")
+}

@@ -3,6 +3,7 @@ import server/access_test { Customer }
 import server/request_search
 import server/scenarios
 import server/test_db
+import ./papers
 import ./scene {
   add_booth, add_observer, add_official, add_site, add_staff, admin, confirm, enter, sheet,
   with_server,
@@ -15,8 +16,11 @@ fn set_up_booth(name: Str) -> Customer {
   booth = add_booth(add_site(), name)
   (first, second) = (add_official("{name} 1", booth), add_official("{name} 2", booth))
   (observer, staff) = (add_observer("{name} 3"), add_staff("{name} 4"))
-  _ = enter(first, booth, 0, sheet())
+  _ = enter(first, booth, 0, sheet(papers.totals(750, 412, 338, 411)))
   _ = confirm(second, booth, 1)
+  _ = scene.recount(first, booth, 1, :found, 411)
+  _ = scene.recount(second, booth, 1, :handed_out, 412)
+  _ = scene.close(second, booth, 1)
   _ = enter(second, booth, 1, sheet())
   _ = scene.recount(first, booth, 2, :found, 412)
 
@@ -32,6 +36,7 @@ fn set_up_booth(name: Str) -> Customer {
       ([observer, admin()], "select * from revision"),
       ([observer, admin()], "select * from confirmation"),
       ([observer, admin()], "select * from recount"),
+      ([observer, admin()], "select * from closure"),
       ([first, second, observer], "select * from site"),
       ([first, second, observer], "select * from booth"),
       ([first, second, observer], "select id, name, role, booth_id, token_hash::text from account"),

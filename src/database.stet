@@ -169,5 +169,22 @@ pub Migrations is db.Schema {
       "recount",
       "not exists (select 1 from revision where booth_id = new.booth_id and number > new.revision)",
     ),
+
+    db.step(
+      "create_closure",
+      """
+        create table closure (
+          booth_id bigint not null,
+          revision bigint not null,
+          closed_by bigint not null,
+          closed_at timestamptz not null default now(),
+          primary key (booth_id, revision),
+          constraint closed_once_confirmed foreign key (booth_id, revision) references confirmation,
+          constraint closed_at_own_booth
+            foreign key (booth_id, closed_by) references account (booth_id, id))
+        """,
+    ),
+    db_rules.on_update("closure_is_final", "closure", "false"),
+    db_rules.on_delete("closure_is_kept", "closure", "false"),
   ]
 }

@@ -11,6 +11,7 @@ import server/http
 import ./access { Login }
 import ./accounts
 import ./booths
+import ./closures
 import ./database
 import ./recounts
 import ./reports
@@ -27,6 +28,7 @@ claim never uses Db.write except [
   revisions.enter,
   revisions.confirm,
   recounts.record,
+  closures.close,
 ]
 
 fn add_routes(edit router: http.Router<Login>) {
@@ -35,6 +37,7 @@ fn add_routes(edit router: http.Router<Login>) {
   accounts.add_routes(edit router)
   revisions.add_routes(edit router)
   recounts.add_routes(edit router)
+  closures.add_routes(edit router)
   reports.add_routes(edit router)
   router.health("/healthz", () => true)
 }

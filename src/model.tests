@@ -30,7 +30,7 @@ data Sheet { president: Slip?, senate: Slip?, is_unsorted: Bool }
 
 // A recount that `agrees` finds the pile's latest total, and any other finds one more.
 data Look { is_senate: Bool, pile: Pile, agrees: Bool }
-type Step = enter(Sheet) | confirm | recount(Look)
+type Step = enter(Sheet) | confirm | recount(Look) | close
 
 // One that `is_stale` names the revision before the latest.
 data Action { place: Place, who: Who, step: Step, is_stale: Bool = false }
@@ -51,7 +51,7 @@ fn Sheet.tallies(self) -> List<Tally> {
   ]
 }
 
-data Entry { by: Who, tallies: List<Tally>, confirmed_by: Who? = none }
+data Entry { by: Who, tallies: List<Tally>, confirmed_by: Who? = none, closed_by: Who? = none }
 data Counted { by: Who, revision: Int, of: ElectionPile, count: Count, stands: Bool = true }
 
 data ModelBooth {
@@ -81,6 +81,7 @@ fn ModelBooth.act(edit self, action: Action) {
     :enter(sheet) => @enter(action.who, number, sheet.tallies())
     :confirm => @confirm(action.who, number)
     :recount(look) => @recount(action.who, number, look)
+    :close => @close(action.who, number)
   }
 }
 
@@ -133,7 +134,7 @@ fn ModelBooth.recount(edit self, who: Who, number: Int, look: Look) {
   count = total + if look.agrees { 0 } else { 1 }
   expected = match @history.get(number - 1) {
     none => 404
-    some(_) if number != @history.size => 409
+    some(entry) if number != @history.size or entry.closed_by is not none => 409
     else => 201
   }
 
@@ -142,6 +143,18 @@ fn ModelBooth.recount(edit self, who: Who, number: Int, look: Look) {
   if expected == 201 {
     @recounts.push(Counted { by: who, revision: number, of, count })
   }
+}
+
+fn ModelBooth.close(edit self, who: Who, number: Int) {
+  expected = match @history.get(number - 1) {
+    none => 404
+    some(entry) if entry.by == who => 403
+    some(_) if number == @history.size and @next_step() == "close" => 201
+    else => 409
+  }
+
+  expect scene.close(@officials[Int(who)], @id, number).status() == expected
+  if expected == 201 { @history[number - 1].closed_by = who }
 }
 
 // The piles whose latest recount stands, and does or doesn't agree with the total.
@@ -171,7 +184,7 @@ fn ModelBooth.next_step(self) -> Text? {
     in_doubt += off.map(pile => ElectionPile { election, pile })
   }
 
-  if in_doubt.is_empty() { return none }
+  if in_doubt.is_empty() or latest.closed_by is not none { return none }
   if latest.tallies.any(tally => not tally.is_sorted) { return "sort" }
   if not @recounted(agrees: false).is_empty() { return "resolve" }
   if in_doubt.any(pile => not @recounted(agrees: true).has(pile)) { return "recount" }
@@ -190,9 +203,11 @@ fn ModelBooth.expect_shown(self, reply: Reply, path: Str, number: Int) {
   entry = @history[number - 1]
   expect reply.int_at("{path}.number") == number
   expect reply.text_at("{path}.entered.name") == name_of(@place, entry.by)
-  match entry.confirmed_by {
-    some(who) => expect reply.text_at("{path}.confirmed.name") == name_of(@place, who)
-    none => expect reply.json_at("{path}.confirmed") == "null"
+  for (field, signer) in [("confirmed", entry.confirmed_by), ("closed", entry.closed_by)] {
+    match signer {
+      some(who) => expect reply.text_at("{path}.{field}.name") == name_of(@place, who)
+      none => expect reply.json_at("{path}.{field}") == "null"
+    }
   }
 
   expect reply.json_at("{path}.is_balanced") == "{papers.all_balance(entry.tallies)}"
@@ -210,8 +225,9 @@ fn ModelBooth.expect_report(self, report: Reply, nearby: [BallotBox]) {
   (settled, disputed) = (@recounted(agrees: true), @recounted(agrees: false))
   expect report.json_at("settled") == json.encode(settled)
   expect report.json_at("disputed") == json.encode(disputed)
-  tallies = own.map(box => box.tally)
-  expect report.text_at("status") == status.of(tallies, is_confirmed, disputed.size > 0).name
+  is_closed = @history.last() is some(latest) and latest.closed_by is not none
+  current = status.of(own.map(box => box.tally), is_confirmed, is_closed, disputed.size > 0)
+  expect report.text_at("status") == current.name
   expect report.json_at("next_step")
     == if @next_step() is some(step) { json.quote(step) } else { "null" }
   if own.is_empty() {
@@ -245,7 +261,9 @@ fn ModelBooth.expect_recounts(self, listed: Reply) {
   }
 }
 
-fn run_evening(actions: [Action]) {
+// Returns how many revisions were closed.
+fn run_evening(actions: [Action]) -> Int {
+  var closed = 0
   with_server(() => {
     site = add_site()
     var booths = [set_up(site, :ours), set_up(site, :next), set_up(add_site(), :far)]
@@ -264,19 +282,22 @@ fn run_evening(actions: [Action]) {
       expect listed.int_at("items.size") == booth.history.size
       for i in 0..booth.history.size { booth.expect_shown(listed, "items.{i}", i + 1) }
       booth.expect_recounts(olga.get("/booths/{booth.id}/recounts"))
+      closed += booth.history.count(entry => entry.closed_by is not none)
     }
   })
+
+  closed
 }
 
 test "every report is of the latest totals entered, and every revision is kept" (actions: Actions) {
   set_time_limit(120s)
-  run_evening(actions)
+  _ = run_evening(actions)
 }
 
 // Short evenings seldom reach a confirmed recount, or neighbors whose gaps match.
 test "the same holds through a long evening" {
   var rng = random.new(2027)
-  run_evening(List.filled_by(150, _ => {
+  _ = run_evening(List.filled_by(150, _ => {
     sheet = Sheet {
       president: Slip.all.get(rng.below(10)),
       senate: Slip.all.get(rng.below(6)),
@@ -295,40 +316,36 @@ test "the same holds through a long evening" {
 test "the same holds when strays could be in our other box, a neighbor's or one far away" {
   strays = Sheet { president: :short, senate: :over, is_unsorted: true }
   opposite = Sheet { president: :over, senate: :short, is_unsorted: true }
-  run_evening(
+  _ = run_evening(
     [(Place.ours, strays), (Place.far, opposite), (Place.next, opposite)].map(((place, sheet)) => {
       Action { place, who: :first, step: :enter(sheet) }
     })
   )
 }
 
-// Two neighbors recount often, and seldom change more than one box.
-test "the same holds through an evening of recounts" {
+// Steps that are drawn one by one seldom end in a closure. So each round goes through all that a
+// closure needs, and now and then a step is left out, is stale or finds another count.
+test "the same holds through an evening of recounts and closures" {
   set_time_limit(120s)
-  var rng = random.new(2028), sheet = Sheet { president: :short, senate: none, is_unsorted: false }
-  run_evening(List.filled_by(200, _ => {
-    step: Step = match rng.below(10) {
-      0 => {
-        sheet.president = Slip.all.get(rng.below(6))
-        :enter(sheet)
-      }
-      1 => {
-        sheet.is_unsorted = rng.below(3) == 0
-        :enter(sheet)
-      }
-      2 => :confirm
-      else => :recount(Look {
-        is_senate: rng.below(5) == 0,
-        pile: Pile.all[rng.below(4)],
-        agrees: rng.below(8) > 0,
-      })
+  var rng = random.new(2028), actions = List<Action>()
+  for _ in 0..30 {
+    (place, who) = (Place.all[rng.below(2)], rng.below(2))
+    president = Slip.all.get(rng.below(5))
+    sheet = Sheet { president, senate: none, is_unsorted: rng.below(5) == 0 }
+    actions.push(Action { place, who: Who.all[who], step: :enter(sheet) })
+
+    var steps: List<Step> = [:confirm]
+    for (is_senate, pile) in Pile.all.map(pile => (false, pile)) + [(true, Pile.found)] {
+      steps.push(:recount(Look { is_senate, pile, agrees: rng.below(12) > 0 }))
     }
 
-    Action {
-      place: Place.all[rng.below(2)],
-      who: Who.all[rng.below(2)],
-      step,
-      is_stale: rng.below(12) == 0,
+    rng.shuffle(edit steps)
+    for step in steps + [Step.close, steps[0]] {
+      if rng.below(6) == 0 { continue }
+      signer = if rng.below(10) == 0 { who } else { 1 - who }
+      actions.push(Action { place, who: Who.all[signer], step, is_stale: rng.below(15) == 0 })
     }
-  }))
+  }
+
+  expect run_evening(actions) >= 2
 }

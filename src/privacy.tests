@@ -5,6 +5,7 @@ import keys { KeyChecks }
 import sql
 import server/scenarios { checkpoint, wait }
 import server/test_db
+import ./papers
 import ./scene { add_booth, add_observer, add_official, add_site, admin, enter, sheet, with_server }
 
 with scenarios
@@ -28,6 +29,7 @@ test "the database has these columns, and no others" {
     expect columns == [
       "account: id int8, name text, role text, booth_id int8, token_hash bytea",
       "booth: id int8, site_id int8, name text, elections _text",
+      "closure: booth_id int8, revision int8, closed_by int8, closed_at timestamptz",
       "confirmation: booth_id int8, revision int8, confirmed_by int8, confirmed_at timestamptz",
       "recount: booth_id int8, number int8, revision int8, election text, pile text, count int4, "
         + "counted_by int8, counted_at timestamptz",
@@ -52,8 +54,9 @@ test "a voter's name is neither stored nor logged, wherever in a request it's pu
   with_server(() => {
     booth = add_booth(add_site())
     people = [add_official("Ana", booth), add_official("Beto", booth), add_observer("Olga")]
-    good = json.object().put("replaces", 0).put("tallies", sheet()).finish()
-    recount = `{"election":"senate","pile":"found","count":412}`
+    short = papers.totals(750, 412, 338, 411)
+    good = json.object().put("replaces", 0).put("tallies", sheet(senate: short)).finish()
+    recount = `{"election":"senate","pile":"found","count":411}`
     bad_bodies = [
       `{"name":"juanito"}`,
       `{"juanito":1}`,
@@ -66,7 +69,13 @@ test "a voter's name is neither stored nor logged, wherever in a request it's pu
     since = checkpoint()
     for person in people {
       client = person.with_header("idempotency-key", "juanito").with_header("user-agent", "juanito")
-      for path in ["/booths/1/revisions", "{first}/confirmation", "{first}/recounts", "/sites"] {
+      for path in [
+        "/booths/1/revisions",
+        "{first}/confirmation",
+        "{first}/recounts",
+        "{first}/closure",
+        "/sites",
+      ] {
         for body in bad_bodies {
           is_allowed = person.name != "Olga" and path != "/sites"
           expect client.post(path, body).status() == if is_allowed { 400 } else { 403 }
@@ -86,6 +95,9 @@ test "a voter's name is neither stored nor logged, wherever in a request it's pu
     expect beto.post("/booths/1/revisions/1/confirmation?voter=juanito", "").status() == 201
     recounter = people[0].with_header("idempotency-key", "juanito 2")
     expect recounter.post("{first}/recounts?voter=juanito", recount).status() == 201
+    _ = scene.recount(people[0], booth, 1, :handed_out, 412, "senate")
+    closer = people[1].with_header("idempotency-key", "juanito 2")
+    expect closer.post("{first}/closure?voter=juanito", "").status() == 201
 
     wait(5m)  // The log sums up some refusals later.
     expect not is_stored("juanito") and not since.was_logged("juanito")

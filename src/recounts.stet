@@ -90,8 +90,9 @@ fn record(official: Official, edit tx: Tx, number: Int, new: NewRecount) -> Save
     fail error.bad_request("that isn't one of the booth's elections", code: "election")
   }
 
-  _ = error.found(revisions.find(edit tx, booth_id, number))
+  revision = error.found(revisions.find(edit tx, booth_id, number))
   if number != revisions.latest_number(edit tx, booth_id) { fail revisions.not_latest() }
+  if revision.closed is not none { fail revisions.already_closed() }
   recorded = row.required(tx.one<Int>("select count(*) from {official.recounts()}"))
   if recorded >= max_recounts_each {
     fail error.conflict("you've recorded too many recounts", code: "too_many_recounts")

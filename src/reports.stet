@@ -56,7 +56,10 @@ fn boxes_near(edit tx: Tx, own: Booth) -> List<BallotBox> {
 fn report_of(booth: Booth, revision: Revision?, standing: Standing, nearby: [BallotBox]) -> Report {
   claim result.booth == booth and result.revision == revision
   claim (result.status is :awaiting_totals) == boxes_in(booth, revision).is_empty()
-  claim (result.status is :mismatch) == (revision is some(shown) and not all_add_up(shown))
+  claim (result.status is :closed_with_gap)
+    == (revision is some(shown) and not all_add_up(shown) and shown.closed is not none)
+  claim (result.status is :mismatch)
+    == (revision is some(shown) and not all_add_up(shown) and shown.closed is none)
   claim (result.status is :disputed)
     == (revision is some(shown) and all_add_up(shown) and has_dispute(shown, standing))
   claim (result.status is :awaiting_sorting)
@@ -124,12 +127,13 @@ fn report_of(booth: Booth, revision: Revision?, standing: Standing, nearby: [Bal
   tallies = own.map(box => box.tally)
   (settled, disputed) = (piles.settled(tallies, standing), piles.disputed(tallies, standing))
   is_confirmed = revision is some(latest) and latest.confirmed is not none
+  is_closed = revision is some(latest) and latest.closed is not none
   found = explanations.remaining(explanations.explain(own, nearby), settled)
   advised = advice.in_order(own, found).filter(each => not settled.has(each))
   proof if found.size > 0 { advice.points_somewhere(found[0], own, nearby) }
 
   is_disputed = not disputed.is_empty()
-  current = status.of(tallies, is_confirmed, is_disputed)
+  current = status.of(tallies, is_confirmed, is_closed, is_disputed)
   is_sorted = tallies.all(tally => tally.is_sorted)
   step = status.next_step(is_sorted, is_disputed, has_advice: not advised.is_empty(), is_confirmed)
 
@@ -147,6 +151,20 @@ fn report_of(booth: Booth, revision: Revision?, standing: Standing, nearby: [Bal
     }),
     revision,
   }
+}
+
+// Whether the next step of a booth whose latest revision this is would be `close`. That's the same
+// whatever its neighbors have entered, so a closure needn't read their totals.
+pub fn can_close(booth: Booth, latest: Revision, standing: Standing) -> Bool {
+  claim result
+    == (not all_add_up(latest)
+      and latest.closed is none
+      and latest.confirmed is not none
+      and all_sorted(latest)
+      and not has_dispute(latest, standing)
+      and is_gap_settled(latest, standing))
+
+  report_of(booth, latest, standing, nearby: []).next_step is some(:close)
 }
 
 fn boxes_in(booth: Booth, revision: Revision?) -> List<BallotBox> {

@@ -30,13 +30,14 @@ pub data Revision {
   number: Int,
   entered: Signature,
   confirmed: Signature?,
+  closed: Signature?,
   is_balanced: Bool,
   tallies: List<TestedTally>,
 }
 
 pub Revision is Json { writes_null = true }
 
-// Who entered or confirmed the revision with this number.
+// Who entered, confirmed or closed the revision with this number.
 data Signed is Row { number: Int, by: Signature }
 data TallyRow is Row { booth_id: Int, revision: Int, tally: Tally }
 
@@ -81,6 +82,11 @@ fn load(edit tx: Tx, booth_id: Int, wanted: [Signed]) -> List<Revision> {
     from {access.confirmations()} join {access.names()} official on official.id = confirmed_by
     where confirmation.booth_id = {booth_id} and revision = any({numbers})
     """)
+  closures = tx.all<Signed>("""
+    select revision as number, official.id as official_id, official.name, closed_at as at
+    from {access.closures()} join {access.names()} official on official.id = closed_by
+    where closure.booth_id = {booth_id} and revision = any({numbers})
+    """)
 
   wanted.map(entry => {
     tallies = rows.filter(row => row.revision == entry.number).map(row => row.tally)
@@ -88,6 +94,7 @@ fn load(edit tx: Tx, booth_id: Int, wanted: [Signed]) -> List<Revision> {
       number: entry.number,
       entered: entry.by,
       confirmed: confirmations.first_where(signed => signed.number == entry.number)?.by,
+      closed: closures.first_where(signed => signed.number == entry.number)?.by,
       is_balanced: papers.all_balance(tallies),
       tallies: tallies.map(test_tally),
     }
@@ -133,7 +140,7 @@ const max_revisions_each = 1_000
 data NewRevision is Json { replaces: Int, tallies: List<Tally> }
 
 // The number of the revision that a change is to reply with.
-type Saved = http.Noted<db.NoNote, Int>
+pub type Saved = http.Noted<db.NoNote, Int>
 
 fn enter(official: Official, edit tx: Tx, new: NewRevision) -> Saved {
   booth_id = official.booth_id
@@ -161,17 +168,17 @@ fn enter(official: Official, edit tx: Tx, new: NewRevision) -> Saved {
 
 data NoFields is Json {}
 
-// Whoever sent totals here would think that they had confirmed those, and not the ones entered.
-fn require_empty(body: http.Body) {
+// Whoever sent totals here would think that they had signed those, and not the ones entered.
+pub fn require_empty(body: http.Body, what: Literal) {
   if body.bytes.is_empty() { return }
   _ = json.decode_strict<NoFields>(body.bytes) catch _ {
-    fail error.bad_request("a confirmation's body has to be empty, or \{\}", code: "not_empty")
+    fail error.bad_request("a {what}'s body has to be empty, or \{\}", code: "not_empty")
   }
 }
 
 // Totals that don't balance can be confirmed too, since they may be the truth.
 fn confirm(official: Official, edit tx: Tx, number: Int, body: http.Body) -> Saved {
-  require_empty(body)
+  require_empty(body, "confirmation")
   booth_id = official.booth_id
   revision = error.found(find(edit tx, booth_id, number))
   if revision.entered.official_id == official.id {
@@ -194,6 +201,10 @@ pub fn not_latest() -> error.Error {
   error.conflict("that isn't the booth's latest revision", code: "not_latest")
 }
 
-fn show_saved(official: Official, edit tx: Tx, number: Int) -> Created<Revision>? {
+pub fn already_closed() -> error.Error {
+  error.conflict("that revision is already closed", code: "already_closed")
+}
+
+pub fn show_saved(official: Official, edit tx: Tx, number: Int) -> Created<Revision>? {
   Created(row.required(find(edit tx, official.booth_id, number)))
 }

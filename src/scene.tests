@@ -67,6 +67,10 @@ pub fn confirm(client: TestClient, booth_id: Int, number: Int) -> Reply {
   client.post("/booths/{booth_id}/revisions/{number}/confirmation", "")
 }
 
+pub fn close(client: TestClient, booth_id: Int, number: Int) -> Reply {
+  client.post("/booths/{booth_id}/revisions/{number}/closure", "")
+}
+
 pub fn recount(
   client: TestClient,
   booth_id: Int,

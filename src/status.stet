@@ -4,6 +4,7 @@ import ./papers { Tally, adds_up }
 
 pub type Status =
   | awaiting_totals
+  | closed_with_gap
   | mismatch
   | disputed
   | awaiting_sorting
@@ -13,9 +14,12 @@ pub type Status =
 pub Status is Json
 
 // `tallies` are those of the booth's latest revision, so there are none until it has one.
-pub fn of(tallies: [Tally], is_confirmed: Bool, has_dispute: Bool) -> Status {
+pub fn of(tallies: [Tally], is_confirmed: Bool, is_closed: Bool, has_dispute: Bool) -> Status {
   claim (result is :awaiting_totals) == (tallies.size == 0)
-  claim (result is :mismatch) == any tally in tallies { not adds_up(tally.totals) }
+  claim (result is :closed_with_gap)
+    == (is_closed and any tally in tallies { not adds_up(tally.totals) })
+  claim (result is :mismatch)
+    == (not is_closed and any tally in tallies { not adds_up(tally.totals) })
   claim (result is :disputed)
     == (has_dispute and tallies.size > 0 and every tally in tallies { adds_up(tally.totals) })
   claim (result is :awaiting_sorting)
@@ -34,7 +38,10 @@ pub fn of(tallies: [Tally], is_confirmed: Bool, has_dispute: Bool) -> Status {
       and every tally in tallies { adds_up(tally.totals) and tally.is_sorted })
 
   if tallies.is_empty() { return :awaiting_totals }
-  if not papers.all_balance(tallies) { return :mismatch }
+  if not papers.all_balance(tallies) {
+    return if is_closed { :closed_with_gap } else { :mismatch }
+  }
+
   if has_dispute { return :disputed }
 
   // In an unsorted box, another election's stray paper could be standing in for a missing one.

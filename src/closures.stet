@@ -1,0 +1,40 @@
+// A closure signs off a revision's true gap, once there's nothing left to try.
+import error
+import server/db { Tx }
+import server/http
+import server/verbs { Verbs }
+import ./access { Login, Official }
+import ./booths
+import ./recounts
+import ./reports
+import ./revisions { Saved }
+
+pub fn add_routes(edit router: http.Router<Login>) {
+  router.change_then(
+    "POST /booths/:booth_id/revisions/:number/closure",
+    close,
+    revisions.show_saved,
+  )
+}
+
+fn close(official: Official, edit tx: Tx, number: Int, body: http.Body) -> Saved {
+  revisions.require_empty(body, "closure")
+  booth_id = official.booth_id
+  revision = error.found(revisions.find(edit tx, booth_id, number))
+  if revision.entered.official_id == official.id {
+    fail error.forbidden("a second official has to close what you entered", code: "own_revision")
+  }
+
+  if number != revisions.latest_number(edit tx, booth_id) { fail revisions.not_latest() }
+  if revision.closed is not none { fail revisions.already_closed() }
+  booth = booths.find(edit tx, booth_id)
+  if not reports.can_close(booth, revision, recounts.standing(edit tx, booth_id)) {
+    fail error.conflict("the booth's next step isn't to close", code: "not_ready")
+  }
+
+  tx.execute("""
+    insert into {official.closures()} (booth_id, revision, closed_by)
+    values ({booth_id}, {number}, {official.id})
+    """)
+  http.Noted { note: (), reply: number }
+}

@@ -1,0 +1,172 @@
+import keys { KeyChecks }
+import server/scenarios { anonymous }
+import server/test_db
+import ./papers { Totals, totals }
+import ./scene {
+  Basica, add_booth, add_observer, add_official, add_staff, admin, advised, balanced, basica,
+  confirm, enter, listing, recount, sheet, with_server,
+}
+
+with scenarios
+with Keys, KeyChecks = scene.fake_keys()
+
+fn one_gone() -> Totals { totals(750, 412, 338, 411) }
+
+// A paper is gone, and both piles are settled, so the next step is for Beto to close revision 1.
+fn ready_to_close() -> Basica {
+  booth = basica(one_gone())
+  expect recount(booth.ana, booth.id, 1, :found, 411).status() == 201
+  expect recount(booth.beto, booth.id, 1, :handed_out, 412).status() == 201
+  booth
+}
+
+test "a booth whose paper is gone recounts both piles, and closes with the gap" {
+  with_server(() => {
+    booth = basica(one_gone())
+    Basica { id, ana, beto, .. } = booth
+    expect booth.report().text_at("next_step") == "recount"
+    early = scene.close(beto, id, 1)
+    expect early.status() == 409 and early.text_at("code") == "not_ready"
+
+    first = recount(ana, id, 1, :found, 411)
+    expect booth.report().json_at("settled") == listing([:found])
+    expect advised(booth.report()) == listing([:handed_out])
+
+    second = recount(beto, id, 1, :handed_out, 412)
+    ready = booth.report()
+    expect ready.text_at("status") == "mismatch" and ready.text_at("next_step") == "close"
+    expect ready.json_at("recount_first") == "null"
+
+    for client in [ana, add_staff("Saúl")] { expect scene.close(client, id, 1).status() == 403 }
+    closed = scene.close(beto, id, 1)
+    expect closed.status() == 201 and closed.text_at("closed.name") == "Beto"
+    expect closed.is_time_near("closed.at", 0s) and closed.int_at("tallies.0.box_gap") == -1
+    expect closed.json_at("tallies") == ready.json_at("revision.tallies")
+    seen = booth.report()
+    expect seen.text_at("status") == "closed_with_gap" and seen.json_at("next_step") == "null"
+    expect seen.json_at("revision") == closed.body
+
+    for late in [scene.close(beto, id, 1), recount(ana, id, 1, :found, 411)] {
+      expect late.status() == 409 and late.text_at("code") == "already_closed"
+    }
+
+    olga = add_observer("Olga")
+    expect olga.get("/booths/{id}/recounts").json_at("items") == "[{first.body},{second.body}]"
+    expect olga.get("/booths/{id}/revisions").json_at("items") == "[{closed.body}]"
+  })
+}
+
+test "a total that's corrected after a recount needs another, and a confirmation" {
+  with_server(() => {
+    booth = basica(totals(750, 412, 338, 410))
+    Basica { id, ana, beto, .. } = booth
+    _ = recount(ana, id, 1, :handed_out, 412)
+    _ = recount(ana, id, 1, :found, 411)
+    seen = booth.report()
+    expect seen.int_at("revision.tallies.0.totals.found") == 410
+    expect seen.json_at("disputed") == listing([:found]) and advised(seen) == listing([:found])
+    expect seen.text_at("next_step") == "resolve" and scene.close(beto, id, 1).status() == 409
+
+    _ = enter(ana, id, 1, sheet(one_gone()))
+    revised = booth.report()
+    expect revised.json_at("settled") == listing([:handed_out])
+    expect revised.json_at("disputed") == "[]" and revised.text_at("next_step") == "recount"
+    expect recount(ana, id, 1, :found, 411).status() == 409
+
+    _ = recount(ana, id, 2, :found, 411)
+    expect booth.report().text_at("next_step") == "confirm"
+    expect scene.close(beto, id, 2).status() == 409
+    _ = confirm(beto, id, 2)
+    expect scene.close(beto, id, 2).status() == 201
+  })
+}
+
+test "a closed booth is still shown a wrong box, and stays closed whatever its neighbor enters" {
+  with_server(() => {
+    booth = basica(one_gone())
+    next = add_booth(booth.site, "Contigua")
+    nora = add_official("Nora", next)
+    _ = enter(nora, next, 0, sheet(totals(750, 400, 350, 401)))
+    _ = recount(booth.ana, booth.id, 1, :found, 411)
+    _ = recount(booth.ana, booth.id, 1, :handed_out, 412)
+    expect scene.close(booth.beto, booth.id, 1).status() == 201
+
+    (ours, theirs) = (booth.report(), nora.get("/booths/{next}/report"))
+    expect ours.text_at("explanations.0.kind") == "wrong_box"
+    expect theirs.json_at("explanations") == ours.json_at("explanations")
+    expect ours.text_at("status") == "closed_with_gap" and advised(ours) == "[]"
+    expect theirs.text_at("status") == "mismatch" and theirs.json_at("settled") == "[]"
+
+    _ = enter(nora, next, 1, sheet(totals(750, 400, 350, 400)))
+    expect booth.report().json_at("explanations") == "[]"
+    expect booth.report().text_at("status") == "closed_with_gap"
+  })
+}
+
+test "an unsorted box can't be closed, and sorting it ends the recount of its papers" {
+  with_server(() => {
+    booth = basica(one_gone(), is_sorted: false)
+    _ = recount(booth.ana, booth.id, 1, :found, 411)
+    _ = recount(booth.ana, booth.id, 1, :handed_out, 412)
+    expect booth.report().json_at("settled") == listing([:handed_out, :found])
+    expect booth.report().text_at("next_step") == "sort"
+    expect scene.close(booth.beto, booth.id, 1).status() == 409
+
+    booth.revise(2, one_gone())
+    expect booth.report().json_at("settled") == listing([:handed_out])
+    expect booth.report().text_at("next_step") == "recount"
+  })
+}
+
+test "a new revision reopens the booth, and the old one keeps its closure" {
+  with_server(() => {
+    booth = ready_to_close()
+    closed = scene.close(booth.beto, booth.id, 1)
+    booth.revise(2, balanced())
+    expect booth.report().text_at("status") == "accounted_for"
+    expect booth.report().json_at("revision.closed") == "null"
+    expect admin().get("/booths/{booth.id}/revisions/1").body == closed.body
+    expect scene.close(booth.beto, booth.id, 2).status() == 409
+
+    booth.revise(3, one_gone())
+    seen = booth.report()
+    expect seen.text_at("status") == "mismatch" and seen.text_at("next_step") == "recount"
+    expect seen.json_at("settled") == listing([:handed_out])
+  })
+}
+
+test "the same totals entered again keep their recounts, and need their own signatures" {
+  with_server(() => {
+    booth = ready_to_close()
+    _ = scene.close(booth.beto, booth.id, 1)
+    _ = enter(booth.beto, booth.id, 1, sheet(one_gone()))
+    expect booth.report().text_at("next_step") == "confirm"
+    _ = confirm(booth.ana, booth.id, 2)
+    expect scene.close(booth.beto, booth.id, 2).text_at("code") == "own_revision"
+    expect scene.close(add_official("Caro", booth.id), booth.id, 2).text_at("closed.name") == "Caro"
+  })
+}
+
+test "a closure is by one of the booth's officials, of its latest revision, and has no body" {
+  with_server(() => {
+    booth = ready_to_close()
+    Basica { id, beto, .. } = booth
+    booth.revise(2, one_gone())
+    nora = add_official("Nora", add_booth(booth.site, "Contigua"))
+    for client in [nora, add_observer("Olga"), add_staff("Saúl"), admin()] {
+      expect scene.close(client, id, 2).status() == 403
+    }
+
+    expect scene.close(anonymous(), id, 2).status() == 401
+    expect scene.close(beto, 9, 2).status() == 403 and scene.close(beto, id, 3).status() == 404
+    expect scene.close(beto, id, 1).text_at("code") == "not_latest"
+    path = "/booths/{id}/revisions/2/closure"
+    for body in [`{"found":411}`, "null", "Juan took it"] {
+      refused = beto.post(path, body)
+      expect refused.status() == 400 and refused.text_at("code") == "not_empty"
+    }
+
+    expect test_db.rows("select 1 from closure").is_empty()
+    expect beto.post(path, `{}`).status() == 201
+  })
+}
