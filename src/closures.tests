@@ -1,24 +1,14 @@
 import keys { KeyChecks }
 import server/scenarios { anonymous }
 import server/test_db
-import ./papers { Totals, totals }
+import ./papers { totals }
 import ./scene {
   Basica, add_booth, add_observer, add_official, add_staff, admin, advised, balanced, basica,
-  confirm, enter, listing, recount, sheet, with_server,
+  confirm, enter, listing, one_gone, ready_to_close, recount, sheet, with_server,
 }
 
 with scenarios
 with Keys, KeyChecks = scene.fake_keys()
-
-fn one_gone() -> Totals { totals(750, 412, 338, 411) }
-
-// A paper is gone, and both piles are settled, so the next step is for Beto to close revision 1.
-fn ready_to_close() -> Basica {
-  booth = basica(one_gone())
-  expect recount(booth.ana, booth.id, 1, :found, 411).status() == 201
-  expect recount(booth.beto, booth.id, 1, :handed_out, 412).status() == 201
-  booth
-}
 
 test "a booth whose paper is gone recounts both piles, and closes with the gap" {
   with_server(() => {

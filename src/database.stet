@@ -186,5 +186,62 @@ pub Migrations is db.Schema {
     ),
     db_rules.on_update("closure_is_final", "closure", "false"),
     db_rules.on_delete("closure_is_kept", "closure", "false"),
+    db_rules.on_insert(
+      "closed_by_second_official",
+      "closure",
+      """
+        new.closed_by
+          <> (select entered_by from revision where booth_id = new.booth_id and number = new.revision)
+        """,
+    ),
+    db_rules.on_insert(
+      "closed_while_latest",
+      "closure",
+      "not exists (select 1 from revision where booth_id = new.booth_id and number > new.revision)",
+    ),
+    db_rules.on_insert(
+      "recounted_while_open",
+      "recount",
+      "not exists (select 1 from closure where booth_id = new.booth_id and revision = new.revision)",
+    ),
+    db_rules.on_insert(
+      "closed_once_sorted",
+      "closure",
+      """
+        not exists (
+          select 1 from tally
+          where booth_id = new.booth_id and revision = new.revision and not is_sorted)
+        """,
+    ),
+
+    // Each pile's standing recount equals its total, and only a pile whose balances hold may have
+    // none. This checks `recounts.standing` and `reports.can_close`, so it shares nothing with
+    // them.
+    db_rules.on_insert(
+      "closed_once_settled",
+      "closure",
+      """
+        not exists (
+          select 1
+          from tally shown, unnest(
+            array['received', 'handed_out', 'canceled', 'found'],
+            array[shown.received, shown.handed_out, shown.canceled, shown.found]
+          ) with ordinality as own (pile, total, place)
+          where shown.booth_id = new.booth_id and shown.revision = new.revision and not coalesce(
+            (select latest.count = own.total
+              from (
+                select revision, count from recount
+                where booth_id = new.booth_id and election = shown.election and pile = own.pile
+                order by number desc limit 1) latest
+              where not exists (
+                select 1 from tally since
+                where booth_id = new.booth_id and election = shown.election
+                  and revision >= latest.revision
+                  and ((array[received, handed_out, canceled, found])[own.place] <> own.total
+                    or (own.pile = 'found' and is_sorted <> shown.is_sorted)))),
+            (own.pile = 'found' or shown.received = shown.handed_out + shown.canceled)
+              and (own.pile in ('received', 'canceled') or shown.handed_out = shown.found)))
+        """,
+    ),
   ]
 }

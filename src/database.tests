@@ -4,6 +4,7 @@ import sql
 import server/scenarios
 import server/test_db
 import ./main
+import ./papers { Pile, totals }
 import ./scene {
   add_booth, add_official, add_site, add_staff, admin, confirm, enter, sheet, with_server,
   with_token,
@@ -104,6 +105,68 @@ test "a recount is by an official of the booth, is of its latest revision, and i
     expect outcome("update recount set count = 1").contains("recount_is_final")
     expect outcome("delete from recount").contains("recount_is_kept")
     expect outcome("truncate recount") != "saved"
+  })
+}
+
+fn add_closure(revision: Int, by: Int) -> Text {
+  outcome("insert into closure values (1, {revision}, {by})")
+}
+
+test "a closure is by a second official, is of the latest revision once confirmed, and is final" {
+  with_server(() => {
+    booth = scene.ready_to_close()
+    _ = add_official("Nora", add_booth(booth.site, "Contigua"))
+    _ = enter(booth.ana, 1, 1, sheet(scene.one_gone()))
+    expect add_closure(1, 3).contains("closed_while_latest")
+    expect add_closure(2, 3).contains("closed_once_confirmed")
+    _ = confirm(booth.beto, 1, 2)
+    expect add_closure(2, 2).contains("closed_by_second_official")
+    expect add_closure(2, 4).contains("closed_at_own_booth")
+    expect add_closure(2, 3) == "saved"
+
+    expect add_recount(3, 2, "senate", 2).contains("recounted_while_open")
+    expect outcome("update closure set closed_by = 2").contains("closure_is_final")
+    expect outcome("delete from closure").contains("closure_is_kept")
+    expect outcome("truncate closure") != "saved"
+  })
+}
+
+test "a closure needs sorted boxes, no dispute, and recounts that still stand" {
+  with_server(() => {
+    booth = scene.ready_to_close()
+    _ = scene.recount(booth.ana, 1, 1, :received, 751, "senate")
+    expect add_closure(1, 3).contains("closed_once_settled")
+    _ = scene.recount(booth.ana, 1, 1, :received, 750, "senate")
+
+    booth.revise(2, scene.one_gone(), is_sorted: false)
+    _ = scene.recount(booth.ana, 1, 2, :found, 411)
+    expect add_closure(2, 3).contains("closed_once_sorted")
+    booth.revise(3, scene.one_gone())
+    expect add_closure(3, 3).contains("closed_once_settled")
+    _ = scene.recount(booth.ana, 1, 3, :found, 411)
+
+    booth.revise(4, totals(750, 411, 339, 411))
+    booth.revise(5, scene.one_gone())
+    expect add_closure(5, 3).contains("closed_once_settled")
+    _ = scene.recount(booth.ana, 1, 5, :handed_out, 412)
+    expect add_closure(5, 3) == "saved"
+  })
+}
+
+test "a closure needs a recount of just the piles in a balance that's off" {
+  (entered, needed) = each(
+    (totals(750, 412, 338, 411), List<Pile>() + [:handed_out, :found]),
+    (totals(750, 412, 337, 412), List<Pile>() + [:received, :handed_out, :canceled]),
+  )
+  skipped = each(Pile.all)
+  with_server(() => {
+    booth = scene.basica(entered)
+    for pile in Pile.all.filter(pile => pile != skipped) {
+      _ = scene.recount(booth.ana, 1, 1, pile, entered.count(pile))
+    }
+
+    expect add_closure(1, 3)
+      .contains(if needed.has(skipped) { "closed_once_settled" } else { "saved" })
   })
 }
 

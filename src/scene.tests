@@ -99,6 +99,16 @@ pub fn basica(president: Totals, is_sorted: Bool = true) -> Basica {
   booth
 }
 
+pub fn one_gone() -> Totals { totals(750, 412, 338, 411) }
+
+// A paper is gone, and both piles are settled, so the next step is for Beto to close revision 1.
+pub fn ready_to_close() -> Basica {
+  booth = basica(one_gone())
+  expect recount(booth.ana, booth.id, 1, :found, 411).status() == 201
+  expect recount(booth.beto, booth.id, 1, :handed_out, 412).status() == 201
+  booth
+}
+
 // Ana enters the revision with this number, and Beto confirms it.
 pub fn Basica.revise(self, number: Int, president: Totals, is_sorted: Bool = true) {
   tally = Tally { election: "president", totals: president, is_sorted }
