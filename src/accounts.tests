@@ -24,7 +24,7 @@ test "a token says who you are and where you serve, until it's replaced" {
 }
 
 // Replaces an account's token while `send` is still sending a request that began with the old one.
-fn shut_out_during(account_id: Int, send: concurrent fn() -> Reply) -> Reply {
+pub fn shut_out_during(account_id: Int, send: concurrent fn() -> Reply) -> Reply {
   replies = tasks.map_index(2, i => {
     if i == 0 { return send() }
     wait(500ms)

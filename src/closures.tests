@@ -1,6 +1,8 @@
 import keys { KeyChecks }
+import tasks
 import server/scenarios { anonymous }
 import server/test_db
+import ./accounts
 import ./papers { totals }
 import ./scene {
   Basica, add_booth, add_observer, add_official, add_staff, admin, advised, balanced, basica,
@@ -158,5 +160,97 @@ test "a closure is by one of the booth's officials, of its latest revision, and 
 
     expect test_db.rows("select 1 from closure").is_empty()
     expect beto.post(path, `{}`).status() == 201
+  })
+}
+
+// ## Races and failures
+
+test "of a closure and a recount that disputes a pile, sent at once, just one is saved" {
+  with_server(() => {
+    booth = ready_to_close()
+    Basica { id, ana, beto, .. } = booth
+    statuses = simulate(only: [], () => tasks.map_index(2, i => {
+      if i == 0 { return scene.close(beto, id, 1).status() }
+      recount(ana, id, 1, :received, 749, "senate").status()
+    }))
+
+    seen = booth.report()
+    listed = admin().get("/booths/{id}/recounts").int_at("items.size")
+    if seen.text_at("status") == "closed_with_gap" {
+      expect statuses == [201, 409] and seen.json_at("disputed") == "[]" and listed == 2
+    } else {
+      expect statuses == [409, 201] and seen.text_at("next_step") == "resolve" and listed == 3
+    }
+  })
+}
+
+test "two closures and a revision at once close the old totals once at most, and never the new" {
+  with_server(() => {
+    booth = ready_to_close()
+    officials = [booth.ana, booth.beto, add_official("Caro", booth.id)]
+    id = booth.id
+    statuses = simulate(only: [], () => tasks.map_index(3, i => {
+      if i > 0 { return scene.close(officials[i], id, 1).status() }
+      enter(officials[0], id, 1, sheet(totals(750, 412, 338, 410))).status()
+    }))
+
+    seen = booth.report()
+    expect statuses[0] == 201 and seen.json_at("revision.closed") == "null"
+    expect seen.text_at("status") == "mismatch" and seen.text_at("next_step") == "recount"
+    was_closed = admin().get("/booths/{id}/revisions/1").json_at("closed") != "null"
+    expect statuses[1..].sorted() == if was_closed { [201, 409] } else { [409, 409] }
+  })
+}
+
+test "a recount of the old revision can't slip in behind the closure of the new one" {
+  with_server(() => {
+    booth = ready_to_close()
+    Basica { id, ana, beto, .. } = booth
+    caro = add_official("Caro", id)
+    statuses = simulate(only: [], () => tasks.map_index(2, i => {
+      if i == 0 { return recount(caro, id, 1, :found, 410).status() }
+      _ = enter(ana, id, 1, sheet(one_gone()))
+      _ = confirm(beto, id, 2)
+      scene.close(beto, id, 2).status()
+    }))
+
+    is_closed = booth.report().text_at("status") == "closed_with_gap"
+    expect statuses == if is_closed { [409, 201] } else { [201, 409] }
+  })
+}
+
+test "a recount or a closure that's under way when its token is replaced isn't saved" {
+  with_server(() => {
+    booth = ready_to_close()
+    id = booth.id
+    (ana, beto) = (booth.ana.with_slow_body(2s), booth.beto.with_slow_body(2s))
+    expect accounts.shut_out_during(2, () => recount(ana, id, 1, :found, 410)).status() == 401
+    path = "/booths/{id}/revisions/1/closure"
+    expect accounts.shut_out_during(3, () => beto.post(path, `{    }`)).status() == 401
+    expect booth.report().text_at("next_step") == "close"
+  })
+}
+
+test "whatever fails, a retry recounts and closes just once, and that outlasts a restart" {
+  set_time_limit(120s)
+  with_server(() => {
+    booth = basica(one_gone())
+    _ = recount(booth.beto, booth.id, 1, :handed_out, 412)
+    ana = booth.ana.with_header("idempotency-key", "recounting")
+    beto = booth.beto.with_header("idempotency-key", "closing")
+    simulate(() => {
+      _ = recount(ana, booth.id, 1, :found, 411)
+      _ = scene.close(beto, booth.id, 1)
+    })
+
+    counted = recount(ana, booth.id, 1, :found, 411)
+    closed = scene.close(beto, booth.id, 1)
+    expect counted.status() == 201 and closed.status() == 201
+
+    scenarios.kill()
+    scenarios.start([])
+    listed = admin().get("/booths/{booth.id}/recounts")
+    expect listed.int_at("items.size") == 2 and listed.json_at("items.1") == counted.body
+    expect booth.report().json_at("revision") == closed.body
   })
 }

@@ -215,3 +215,28 @@ test "a stored token for the admin ends with the upgrade, and no other can be st
       .contains("admin_has_no_stored_token")
   })
 }
+
+test "a mismatch from before there were recounts can be recounted and closed" {
+  older_rows: List<Sql> = [
+    "insert into site (name) values ('Escuela Juárez')",
+    "insert into booth (site_id, name, elections) values (1, 'Básica', array['president'])",
+    """
+      insert into account (name, role, booth_id, token_hash)
+      values ('Ana', 'official', 1, null), ('Beto', 'official', 1, sha256('for Beto'))
+      """,
+    """
+      with added as (insert into revision values (1, 1, 2))
+      insert into tally values (1, 1, 'president', 750, 412, 338, 411, true)
+      """,
+    "insert into confirmation values (1, 1, 3)",
+  ]
+
+  test_db.run(main.main, Migrations.steps[..21], inserts: older_rows, () => {
+    beto = with_token("Beto", "for Beto")
+    seen = beto.get("/booths/1/report")
+    expect seen.text_at("next_step") == "recount" and seen.json_at("revision.closed") == "null"
+    _ = scene.recount(beto, 1, 1, :found, 411)
+    _ = scene.recount(beto, 1, 1, :handed_out, 412)
+    expect scene.close(beto, 1, 1).status() == 201
+  })
+}
