@@ -13,6 +13,8 @@ ADMIN = secrets.token_hex(16)
 ELECTIONS = [f"{i:_>40}" for i in range(20)]
 BOOTHS = 100
 MAX_REVISIONS = 1000
+MAX_RECOUNTS = 1000
+PILES = ["received", "handed_out", "canceled", "found"]
 
 
 def call(token, path, body=None, status=None):
@@ -50,13 +52,31 @@ def add_booth(site, number):
     return f"/booths/{booth}", [call(ADMIN, f"/accounts/{id}/token", {})["token"] for id in ids]
 
 
-def sheet(replaces, gaps):
+def sheet(replaces, gaps, is_sorted=False):
     totals = {"received": 999_999, "handed_out": 876_543, "canceled": 123_456}
     tallies = [
-        {"election": election, "totals": {**totals, "found": 876_543 + gap}, "is_sorted": False}
+        {"election": election, "totals": {**totals, "found": 876_543 + gap}, "is_sorted": is_sorted}
         for election, gap in zip(ELECTIONS, gaps)
     ]
     return {"replaces": replaces, "tallies": tallies}
+
+
+def recounts_of(revision, piles):
+    """Returns a recount that agrees with the total, for those piles of every election."""
+    return [
+        {"election": tally["election"], "pile": pile, "count": tally["totals"][pile]}
+        for tally in revision["tallies"]
+        for pile in piles
+    ]
+
+
+def every_item(path):
+    page = timed(f"the largest page of {path}", lambda: call(ADMIN, path))
+    items = page["items"]
+    while page.get("next"):
+        page = call(ADMIN, f"{path}?after={page['next']}")
+        items += page["items"]
+    return items
 
 
 def timed(what, work):
@@ -70,18 +90,47 @@ def check_full_site(booths):
     # Each of the first booth's boxes has a gap that's the opposite of every neighbor's.
     gaps = [2, -2] * 10
 
-    def close(index):
+    def enter(index):
         path, (first, second) = booths[index]
         call(first, f"{path}/revisions", sheet(0, [-gap if index else gap for gap in gaps]))
         call(second, f"{path}/revisions/1/confirmation", {})
         assert call(first, f"{path}/report")["status"] == "mismatch"
 
     with ThreadPoolExecutor(32) as pool:
-        timed("every booth closes", lambda: list(pool.map(close, range(BOOTHS))))
+        timed("every booth enters", lambda: list(pool.map(enter, range(BOOTHS))))
 
     report = timed("the largest report", lambda: call(ADMIN, f"{booths[0][0]}/report"))
     assert len(report["explanations"]) == 10 * 10 + len(ELECTIONS) * (BOOTHS - 1)
     assert report["recount_first"] == {"election": ELECTIONS[0], "pile": "found"}
+
+
+def check_all_close(booths):
+    def close(booth):
+        path, (first, second) = booth
+        revision = call(first, f"{path}/revisions", sheet(1, [-1] + [0] * 19, is_sorted=True))
+        call(second, f"{path}/revisions/2/confirmation", {})
+        for recount in recounts_of(revision, PILES)[:4]:
+            call(first, f"{path}/revisions/2/recounts", recount)
+        call(second, f"{path}/revisions/2/closure", {})
+        assert call(first, f"{path}/report")["status"] == "closed_with_gap"
+
+    with ThreadPoolExecutor(32) as pool:
+        timed("every booth closes", lambda: list(pool.map(close, booths)))
+
+
+def check_most_recounts(path, tokens):
+    """Both officials recount at once, and the first makes all the recounts that they may."""
+    recounts = recounts_of(call(ADMIN, f"{path}/revisions/1"), PILES)
+
+    def send(token, how_many):
+        for i in range(how_many):
+            call(token, f"{path}/revisions/1/recounts", recounts[i % len(recounts)])
+
+    with ThreadPoolExecutor(2) as pool:
+        list(pool.map(send, tokens, [MAX_RECOUNTS, MAX_RECOUNTS - 20]))
+    refusal = call(tokens[0], f"{path}/revisions/1/recounts", recounts[0], status=409)
+    assert refusal["code"] == "too_many_recounts"
+    assert len(every_item(f"{path}/recounts")) == 2 * MAX_RECOUNTS - 20
 
 
 def check_longest_history(path, token):
@@ -90,11 +139,7 @@ def check_longest_history(path, token):
     refusal = call(token, f"{path}/revisions", sheet(MAX_REVISIONS, [0] * 20), status=409)
     assert refusal["code"] == "too_many_revisions"
 
-    page = timed("the largest page", lambda: call(ADMIN, f"{path}/revisions"))
-    revisions = page["items"]
-    while page.get("next"):
-        page = call(ADMIN, f"{path}/revisions?after={page['next']}")
-        revisions += page["items"]
+    revisions = every_item(f"{path}/revisions")
     assert [each["number"] for each in revisions] == list(range(1, MAX_REVISIONS + 1))
     assert all(each["tallies"][19]["box_gap"] == each["number"] - 1 for each in revisions[1:])
 
@@ -102,12 +147,23 @@ def check_longest_history(path, token):
 def check_colleague_can_correct(path, tokens):
     """The first official has entered all the revisions that they may, and the last is wrong."""
     first, second = tokens
-    corrected = sheet(MAX_REVISIONS, [0] * 20)
-    for tally in corrected["tallies"]:
-        tally["is_sorted"] = True
+    corrected = sheet(MAX_REVISIONS, [0] * 20, is_sorted=True)
     number = call(second, f"{path}/revisions", corrected)["number"]
     call(first, f"{path}/revisions/{number}/confirmation", {})
     assert call(second, f"{path}/report")["status"] == "accounted_for"
+
+
+def check_oldest_recounts_stand(path, tokens):
+    """Only `found` has changed since revision 1, so the other piles' recounts still stand."""
+    first, second = tokens
+    revision = call(second, f"{path}/revisions", sheet(MAX_REVISIONS + 1, [-1] * 20, is_sorted=True))
+    latest = f"{path}/revisions/{revision['number']}"
+    call(first, f"{latest}/confirmation", {})
+    for recount in recounts_of(revision, ["found"]):
+        call(second, f"{latest}/recounts", recount)
+    timed("the slowest closure", lambda: call(first, f"{latest}/closure", {}))
+    report = timed("the report with the oldest recounts", lambda: call(ADMIN, f"{path}/report"))
+    assert report["status"] == "closed_with_gap" and len(report["settled"]) == 20 * len(PILES)
 
 
 def main():
@@ -119,9 +175,12 @@ def main():
         site = call(ADMIN, "/sites", {"name": "Escuela Juárez"})["id"]
         booths = [add_booth(site, number) for number in range(BOOTHS)]
         check_full_site(booths)
+        check_all_close(booths[:-1])
         path, tokens = booths[-1]
+        timed("the most recounts", lambda: check_most_recounts(path, tokens))
         timed("the longest history", lambda: check_longest_history(path, tokens[0]))
         check_colleague_can_correct(path, tokens)
+        check_oldest_recounts_stand(path, tokens)
     finally:
         server.terminate()
         server.wait()
