@@ -66,6 +66,21 @@ pub proof fn points_somewhere(explanation: Explanation, own: [BallotBox], nearby
   prove points_to(explanation, ElectionPile { election: box.tally.election, pile }, own)
 }
 
+// An explanation can point to a pile whose balances hold, as two swapped totals may. But while it's
+// offered, it never sends officials to recount once every pile in doubt is settled.
+pub proof fn explains_a_doubt(
+  explanation: Explanation,
+  own: [BallotBox],
+  nearby: [BallotBox],
+  settled: [ElectionPile],
+) {
+  require explanations.is_sound(explanation, own, nearby)
+  require not explanations.is_ruled_out(explanation, settled)
+  claim every recount: ElectionPile {
+    if points_to(explanation, recount, own) and not settled.has(recount) { has_doubt(own, settled) }
+  }
+}
+
 // ## Ordering
 
 // The piles that an explanation points to come first, in the order of `found`. Then come the other
@@ -130,6 +145,37 @@ pub fn in_order(own: [BallotBox], found: [Explanation]) -> List<ElectionPile> {
   add_new(edit recounts, explained_piles(own, found))
   add_new(edit recounts, suspected_piles(own))
   recounts
+}
+
+// The piles of `in_order` that are still worth recounting.
+pub fn remaining(
+  own: [BallotBox],
+  found: [Explanation],
+  settled: [ElectionPile],
+) -> List<ElectionPile> {
+  // So what's claimed above of the order holds here too.
+  claim result == in_order(own, found).filter(each => not settled.has(each))
+
+  claim if has_doubt(own, settled) { result.size > 0 }
+  claim every recount in result {
+    not settled.has(recount) and (is_explained(recount, own, found) or has_doubt(own, settled))
+  }
+
+  claim every recount in result {
+    any box in own {
+      box.tally.election == recount.election and not adds_up(box.tally.totals)
+    }
+  }
+
+  claim every recount: ElectionPile {
+    if found.size > 0
+        and points_to(found[0], recount, own)
+        and every each in settled { not points_to(found[0], each, own) } {
+      result.size > 0 and points_to(found[0], result[0], own)
+    }
+  }
+
+  in_order(own, found).filter(each => not settled.has(each))
 }
 
 // Appends each of `more` that isn't listed yet.

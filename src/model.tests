@@ -244,8 +244,7 @@ fn ModelBooth.expect_report(self, report: Reply, nearby: [BallotBox]) {
     expect shown.replace(`"message":` + message + ",", "") == json.encode(explanation)
   }
 
-  advised = advice.in_order(own, found).filter(each => not settled.has(each))
-  piles = advised.map(each => json.encode(each))
+  piles = advice.remaining(own, found, settled).map(each => json.encode(each))
   expect report.json_at("recount_first") == (piles.first() else "null")
   expect report.json_at("recount_next") == "[{piles[min(1, piles.size)..].join(",")}]"
 }

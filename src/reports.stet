@@ -8,7 +8,7 @@ import ./access { Login }
 import ./advice
 import ./booths { Booth }
 import ./explanations { BallotBox, Explanation }
-import ./papers { ElectionPile, Pile, adds_up }
+import ./papers { ElectionPile, Pile, Tally, adds_up }
 import ./piles { Standing }
 import ./recounts
 import ./revisions { Revision }
@@ -111,8 +111,8 @@ fn report_of(booth: Booth, revision: Revision?, standing: Standing, nearby: [Bal
   claim every recount in result.recount_next { is_of_mismatch(recount, revision) }
   claim if result.recount_first is some(first) {
     offered = result.explanations.map(suggestion => suggestion.explanation.value)
-    [first] + result.recount_next == advice.in_order(boxes_in(booth, revision), offered)
-      .filter(each => not result.settled.has(each))
+    [first] + result.recount_next
+      == advice.remaining(boxes_in(booth, revision), offered, result.settled)
   }
 
   // Only a wrong box is still offered once a pile that it points to is settled.
@@ -129,8 +129,26 @@ fn report_of(booth: Booth, revision: Revision?, standing: Standing, nearby: [Bal
   is_confirmed = revision is some(latest) and latest.confirmed is not none
   is_closed = revision is some(latest) and latest.closed is not none
   found = explanations.remaining(explanations.explain(own, nearby), settled)
-  advised = advice.in_order(own, found).filter(each => not settled.has(each))
+  advised = advice.remaining(own, found, settled)
   proof if found.size > 0 { advice.points_somewhere(found[0], own, nearby) }
+  prove every each in found {
+    explanations.is_sound(each, own, nearby) and not explanations.is_ruled_out(each, settled)
+  }
+
+  prove every each in found {
+    every recount: ElectionPile {
+      if advice.points_to(each, recount, own) and not settled.has(recount) {
+        advice.has_doubt(own, settled)
+      }
+    }
+  } by {
+    advice.explains_a_doubt(each, own, nearby, settled)
+  }
+
+  prove advised.is_empty() == not advice.has_doubt(own, settled)
+  proof if revision is some(shown) {
+    lists_agree(shown, own, tallies, standing, settled, disputed)
+  }
 
   is_disputed = not disputed.is_empty()
   current = status.of(tallies, is_confirmed, is_closed, is_disputed)
@@ -207,6 +225,56 @@ spec fn is_gap_settled(shown: Revision, standing: Standing) -> Bool {
     every pile: Pile {
       if advice.is_in_doubt(tested.tally.value.totals, pile) {
         piles.is_settled(tested.tally.value, pile, standing)
+      }
+    }
+  }
+}
+
+// The lists of piles say what the recounts do.
+proof fn lists_agree(
+  shown: Revision,
+  own: [BallotBox],
+  tallies: [Tally],
+  standing: Standing,
+  settled: [ElectionPile],
+  disputed: [ElectionPile],
+) {
+  require own.size == shown.tallies.size and tallies.size == own.size
+  require every at, box in own {
+    box.tally == shown.tallies[at].tally.value and box.tally == tallies[at]
+  }
+
+  require every each: ElectionPile {
+    settled.has(each) == any tally in tallies {
+      tally.election == each.election and piles.is_settled(tally, each.pile, standing)
+    }
+  }
+
+  require every each: ElectionPile {
+    disputed.has(each) == any tally in tallies {
+      tally.election == each.election and piles.is_disputed(tally, each.pile, standing)
+    }
+  }
+
+  claim disputed.is_empty() == not has_dispute(shown, standing)
+  claim if disputed.is_empty() {
+    advice.has_doubt(own, settled) == not is_gap_settled(shown, standing)
+  }
+
+  prove if disputed.size > 0 { disputed.has(disputed[0]) }
+  prove every tally in tallies {
+    every pile: Pile {
+      if piles.is_disputed(tally, pile, standing) {
+        disputed.has(ElectionPile { election: tally.election, pile })
+      }
+    }
+  }
+
+  prove every tally in tallies {
+    every pile: Pile {
+      if disputed.is_empty() {
+        piles.is_settled(tally, pile, standing)
+          == settled.has(ElectionPile { election: tally.election, pile })
       }
     }
   }
