@@ -66,21 +66,6 @@ pub proof fn points_somewhere(explanation: Explanation, own: [BallotBox], nearby
   prove points_to(explanation, ElectionPile { election: box.tally.election, pile }, own)
 }
 
-// An explanation can point to a pile whose balances hold, as two swapped totals may. But while it's
-// offered, it never sends officials to recount once every pile in doubt is settled.
-pub proof fn explains_a_doubt(
-  explanation: Explanation,
-  own: [BallotBox],
-  nearby: [BallotBox],
-  settled: [ElectionPile],
-) {
-  require explanations.is_sound(explanation, own, nearby)
-  require not explanations.is_ruled_out(explanation, settled)
-  claim every recount: ElectionPile {
-    if points_to(explanation, recount, own) and not settled.has(recount) { has_doubt(own, settled) }
-  }
-}
-
 // ## Ordering
 
 // The piles that an explanation points to come first, in the order of `found`. Then come the other

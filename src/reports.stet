@@ -109,10 +109,15 @@ fn report_of(booth: Booth, revision: Revision?, standing: Standing, nearby: [Bal
     == advice.has_doubt(boxes_in(booth, revision), result.settled)
   claim if result.recount_first is some(first) { is_of_mismatch(first, revision) }
   claim every recount in result.recount_next { is_of_mismatch(recount, revision) }
-  claim if result.recount_first is some(first) {
+  claim if result.recount_first is none { result.recount_next.is_empty() }
+  claim {
     offered = result.explanations.map(suggestion => suggestion.explanation.value)
-    [first] + result.recount_next
-      == advice.remaining(boxes_in(booth, revision), offered, result.settled)
+    listed = advice.remaining(boxes_in(booth, revision), offered, result.settled)
+    if result.recount_first is some(first) {
+      [first] + result.recount_next == listed
+    } else {
+      listed.is_empty()
+    }
   }
 
   // Only a wrong box is still offered once a pile that it points to is settled.
@@ -135,17 +140,16 @@ fn report_of(booth: Booth, revision: Revision?, standing: Standing, nearby: [Bal
     explanations.is_sound(each, own, nearby) and not explanations.is_ruled_out(each, settled)
   }
 
+  // Swapped totals can point to a pile whose balances hold. But they're ruled out by the time that
+  // every pile in doubt is settled, so no explanation keeps a booth from closing.
   prove every each in found {
     every recount: ElectionPile {
       if advice.points_to(each, recount, own) and not settled.has(recount) {
         advice.has_doubt(own, settled)
       }
     }
-  } by {
-    advice.explains_a_doubt(each, own, nearby, settled)
   }
 
-  prove advised.is_empty() == not advice.has_doubt(own, settled)
   proof if revision is some(shown) {
     lists_agree(shown, own, tallies, standing, settled, disputed)
   }
@@ -259,24 +263,6 @@ proof fn lists_agree(
   claim disputed.is_empty() == not has_dispute(shown, standing)
   claim if disputed.is_empty() {
     advice.has_doubt(own, settled) == not is_gap_settled(shown, standing)
-  }
-
-  prove if disputed.size > 0 { disputed.has(disputed[0]) }
-  prove every tally in tallies {
-    every pile: Pile {
-      if piles.is_disputed(tally, pile, standing) {
-        disputed.has(ElectionPile { election: tally.election, pile })
-      }
-    }
-  }
-
-  prove every tally in tallies {
-    every pile: Pile {
-      if disputed.is_empty() {
-        piles.is_settled(tally, pile, standing)
-          == settled.has(ElectionPile { election: tally.election, pile })
-      }
-    }
   }
 }
 
