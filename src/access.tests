@@ -3,7 +3,6 @@ import server/access_test { Customer }
 import server/request_search
 import server/scenarios
 import server/test_db
-import ./papers
 import ./scene {
   add_booth, add_observer, add_official, add_site, add_staff, admin, confirm, enter, sheet,
   with_server,
@@ -16,13 +15,14 @@ fn set_up_booth(name: Str) -> Customer {
   booth = add_booth(add_site(), name)
   (first, second) = (add_official("{name} 1", booth), add_official("{name} 2", booth))
   (observer, staff) = (add_observer("{name} 3"), add_staff("{name} 4"))
-  _ = enter(first, booth, 0, sheet(papers.totals(750, 412, 338, 411)))
+  _ = enter(first, booth, 0, sheet(scene.one_gone()))
   _ = confirm(second, booth, 1)
   _ = scene.recount(first, booth, 1, :found, 411)
   _ = scene.recount(second, booth, 1, :handed_out, 412)
   _ = scene.close(second, booth, 1)
-  _ = enter(second, booth, 1, sheet())
-  _ = scene.recount(first, booth, 2, :found, 412)
+
+  // The recounts carry over, so a confirmation is all that stands in the way of another closure.
+  _ = enter(second, booth, 1, sheet(scene.one_gone()))
 
   Customer {
     people: [first, second, observer],
