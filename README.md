@@ -7,7 +7,8 @@ four totals for each election, and a second official confirms them. The service 
 
 If one is off, it says which pile to recount first, and suggests any of these that would close the
 gap exactly: papers dropped in a neighboring box, two totals written in each other's places, or two
-swapped digits. Observers can read every revision. NOTES.md says how the spec was read.
+swapped digits. Officials record their recounts, and if those bear out the gap, they close the booth
+with it. Observers can read every revision, recount and closure. NOTES.md says how the spec was read.
 
 ## Running it
 
@@ -40,7 +41,20 @@ call $ANA /booths/1/report
 
 The report's `status` is `mismatch`, its `recount_first` is `{"election":"senate","pile":"found"}`,
 and it suggests that "2 papers for president from Básica may have been dropped in the senate box of
-Básica." Ana sorts the boxes, recounts, and enters a revision that `replaces` 1.
+Básica." Ana sorts the boxes, recounts, and enters a revision that `replaces` 1. Say that one
+paper for president is still missing. The officials record that they've recounted, and sign that off:
+
+```sh
+call $ANA /booths/1/revisions '{"replaces": 1, "tallies": [
+  {"election": "president", "is_sorted": true,
+   "totals": {"received": 750, "handed_out": 412, "canceled": 338, "found": 411}},
+  {"election": "senate", "is_sorted": true,
+   "totals": {"received": 750, "handed_out": 412, "canceled": 338, "found": 412}}]}'
+call $ANA /booths/1/revisions/2/recounts '{"election": "president", "pile": "found", "count": 411}'
+call $BETO /booths/1/revisions/2/recounts '{"election": "president", "pile": "handed_out", "count": 412}'
+call $BETO /booths/1/revisions/2/confirmation '{}'
+call $BETO /booths/1/revisions/2/closure '{}'
+```
 
 ## Routes
 
@@ -51,14 +65,21 @@ Básica." Ana sorts the boxes, recounts, and enters a revision that `replaces` 1
 | `POST /accounts/:id/token` | Staff | A new token, which ends the last one. The admin (account 1) can't be issued one |
 | `POST /booths/:id/revisions` | Its officials | All of a booth's totals. `replaces` is its latest revision, or 0 |
 | `POST /booths/:id/revisions/:number/confirmation` | Its other officials | Confirming the latest revision as it was entered. The body is empty, or `{}` |
-| `GET /booths/:id/report` | Any account | The status, what to recount, the explanations and the latest revision |
-| `GET /booths/:id/revisions`, `…/:number` | Any account | Each revision, its gaps, and who signed it when |
+| `POST /booths/:id/revisions/:number/recounts` | Its officials | An `election`, a `pile` and its `count`, on the latest revision, unless that's closed |
+| `POST /booths/:id/revisions/:number/closure` | Its other officials | Closing the latest revision with its gap, once `next_step` is `close`. The body is empty, or `{}` |
+| `GET /booths/:id/report` | Any account | The status, the next step, what to recount, the `settled` and `disputed` piles, the explanations and the latest revision |
+| `GET /booths/:id/recounts` | Any account | Every recount, oldest first, and who counted it when |
+| `GET /booths/:id/revisions`, `…/:number` | Any account | Each revision, its gaps, and who `entered`, `confirmed` and `closed` it when |
 | `GET /me`, `/sites`, `/booths?site_id=`, `/booths/:id` | Any account | Finding a booth |
 | `GET /healthz` | Anyone | Whether this copy takes requests. It stays 200 while the database is down, and the rest get 503 |
 
-- A `status` is the first of these that applies: `awaiting_totals`, `mismatch`, `awaiting_sorting`,
-  `awaiting_confirmation`, `accounted_for`. A box `is_sorted` once any papers of other elections have
-  been taken out of it, and counted where they belong.
+- A `status` is the first of these that applies: `awaiting_totals`, `closed_with_gap`, `mismatch`,
+  `disputed`, `awaiting_sorting`, `awaiting_confirmation`, `accounted_for`. A box `is_sorted` once any
+  papers of other elections have been taken out of it, and counted where they belong.
+- A pile is `settled` if its latest recount equals its total, and `disputed` if it doesn't. A revision
+  that changes the total ends that recount, so a corrected total needs another (NOTES.md).
+- `next_step` is null unless the status is `mismatch`. Then it's the first of these that applies: `sort`
+  a box, `resolve` a disputed pile, `recount` an advised one, `confirm`, `close`.
 - `stock_gap` and `box_gap` are how far the two balances are off: negative if papers are missing,
   and positive if there are too many.
 - A list has `items`, and if there are more, a `next` to pass as `?after=`.
@@ -66,52 +87,69 @@ Básica." Ana sorts the boxes, recounts, and enters a revision that `replaces` 1
 
 ## What's proved, and what isn't
 
-**Proved** of every report, for whatever revision it shows and whatever neighbors' totals were loaded:
-- Its status is the right one of the five for that revision. So a booth is `accounted_for` exactly
-  when it has totals, they're confirmed, every box is sorted, and each election meets both balances
-  by itself. A revision is loaded with an `is_balanced` and gaps that are true of its totals.
+**Proved** of every report, for whatever revision it shows, and whatever standing recounts and
+neighbors' totals were loaded:
+- Its status is the right one of the seven for that revision. So a booth is `accounted_for` exactly
+  when it has totals, they're confirmed, every box is sorted, no pile is disputed, and each election
+  meets both balances by itself. A revision is loaded with an `is_balanced` and gaps that are true of
+  its totals.
+- `settled` has just the piles whose standing recount equals their total, and `disputed` just those
+  whose recount differs.
+- Its `next_step` is the right one, whatever the neighbors entered. So it's `close` exactly when the
+  booth is a mismatch, its totals are confirmed, every box is sorted, no pile is disputed, and every
+  pile in a balance that's off is settled. The test that a closure has to pass is proved to be the same.
 - Every explanation involves one of that revision's boxes. Each box that it touches is out of balance
   as entered, and would meet both balances exactly. It alters only the totals that it names: by
   exchanging two of them, by exchanging two digits of one, or by moving papers without making or
   losing any.
 - A wrong box is the same election's at another booth, or another election's unsorted box at the same
   booth. So a sorted box's extra papers never explain another election's missing ones.
-- Every explanation that fits those rules is offered.
-- There's a pile to recount exactly when something doesn't balance, and each is of an election that
-  doesn't balance in that revision. The first is one that the first explanation points to, if there
-  is one. All of the booth's piles that an explanation points to come ahead of the rest. If a
-  miscount of one pile could be all that's wrong with an election, that pile is listed.
-- A pile is listed only if an explanation points to it, or it's part of a balance that's off. With no
-  explanation, if one miscount could be all that's wrong with the election that's listed first, the
-  first pile is that one. Where it could be `received` or `canceled`, it's `canceled`.
+- No swap is offered that would alter a settled pile. Every other explanation that fits is offered.
+- There's a pile to recount exactly when some pile in a balance that's off isn't settled. A pile is
+  listed exactly if it isn't settled, and is in such a balance or an explanation points to it. Each is
+  of an election that doesn't balance in that revision.
+- The listed piles that an explanation points to come ahead of the rest. The first is one that the
+  first explanation points to, if there is one and none of its piles is settled.
+- With no explanation and nothing settled, if one miscount could be all that's wrong with the election
+  that's listed first, the first pile is that one. Where it could be `received` or `canceled`, it's
+  `canceled`.
 
 The proofs start once the rows are loaded, and stop before the report is written as JSON. They don't
-say that a request succeeds.
+say that a request succeeds, or which recounts still stand.
 
 **Checked by the compiler,** for routes that are added later too: a report only reads, so it can't
-change a count. No handler can write to the database but the six that src/main.stet lists. Only
+change a count. No handler can write to the database but the eight that src/main.stet lists. Only
 that file and src/access.stet, which have no handlers, can add to the server library's log.
 
 **Checked by the database at every write,** and not proved:
-- Revisions and confirmations are never updated or deleted. Nor is a booth updated, or anything of
-  an account but its token.
+- Revisions, confirmations, recounts and closures are never updated or deleted, so no total changes.
+  Nor is a booth updated, or anything of an account but its token.
 - A booth's revisions are numbered from 1 with no hole, and each has exactly the booth's elections.
 - A revision is entered and confirmed by two different officials of its booth. It's confirmed once at
   most, and only while it's the latest.
+- A recount is by an official of the booth, and of one of its piles. It's on the latest revision, and
+  only until that's closed.
+- A revision is closed once at most, while it's the latest, and by an official of its booth who didn't
+  enter it. It has to be confirmed, with every box sorted, no pile disputed, and every pile in a
+  balance that's off settled. The database works out for itself which recounts stand.
 - No token is stored for the admin.
 
 **Only tested:**
-- That a report loads the latest revision, its confirmation and the same site's latest boxes, and
-  writes them out unchanged. Generated evenings are compared with plain lists (src/model.tests).
-- The explanations' wording and order, and that none is listed twice. The rest of the recounts' order,
-  such as that the box with too many papers, or the widest gap, comes first.
+- That a report loads the latest revision, its confirmation and closure, the recounts that still stand
+  and the same site's latest boxes, and writes them out unchanged. That every recount is listed, in
+  order. Generated evenings are compared with plain lists (src/model.tests).
+- The explanations' wording and order, and that none is listed twice. The rest of the advice's order,
+  such as that the box with too many papers, or the widest gap, comes first. The order of `settled` and
+  `disputed`.
 - Who may call what, and that a replaced token stops working, even for a request that's still arriving.
-- That a revision with anything but totals in it is refused, as is a confirmation with anything in it.
+- That a revision with anything but totals in it is refused, as is a recount with anything but a pile
+  and its count, and a confirmation or a closure with anything at all.
 - That no voter or choice is recorded (src/privacy.tests). A test lists every column of the service's
   own tables, so a new one fails it. Another puts a name in a request's body, path, query and
   headers, and searches every table and the log. A third checks that an `Idempotency-Key` is kept as
   a hash, and for a day.
-- The limits in NOTES.md on revisions, booths and elections, and that a site's booths' names differ.
+- The limits in NOTES.md on revisions, recounts, booths and elections, and that a site's booths' names
+  differ.
 - Races, retries and crashes, and that generated requests never get a 500.
 
 Staff are trusted. They issue the tokens, so nothing here can tell that two accounts are two people.
