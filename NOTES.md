@@ -21,6 +21,9 @@ None.
 10. A recount or closure never changes a total, and never makes a booth that doesn't balance
     `accounted_for`.
 11. No recount or closure is ever changed or lost, and observers can read them all.
+12. A site's overview shows the whole site as it was at one moment, and gives each booth the status and
+    next step that its own report would have given then.
+13. Reading an overview changes nothing.
 
 ## Other rules
 ### Totals and explanations
@@ -62,6 +65,15 @@ None.
   `next_step` is `close`. It needn't be the one who confirmed it.
 - A new revision reopens a closed booth, and needs its own confirmation and closure, even if its
   totals are the same. Recounts that still stand carry over.
+- A recount replies with itself, and a closure with its revision. Their own error codes are `election`
+  (400), and `too_many_recounts`, `already_closed` and `not_ready` (409).
+
+### A site's overview
+- `missing` and `extra` are worked out for each election by itself, and then added up (rule 1). So a
+  booth that's 2 short for president and 2 over for senate has 2 of each, and not 0, even if its boxes
+  are unsorted or an explanation would close both gaps.
+- Both come from the latest revision's totals as entered, whether or not those are confirmed, recounted
+  or closed. `handed_out` plays no part, so a `mismatch` can have 0 of each.
 
 ### Accounts and limits
 - An observer is someone whom staff gave a token, and not the public, since a revision names its
