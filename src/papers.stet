@@ -85,3 +85,45 @@ pub fn all_balance(tallies: [Tally]) -> Bool {
 
   tallies.all(tally => tally.totals.is_balanced())
 }
+
+// The papers that were received, and are neither canceled nor found. Each election is counted by
+// itself, so that one's extra papers don't hide another's missing ones.
+pub fn missing(tallies: [Tally]) -> Int {
+  claim result == tallies.sum(tally => shortfall(tally.totals))
+  claim result >= 0
+
+  // Whatever the other elections have, none of this one's missing papers is left out.
+  claim every tally in tallies {
+    tally.totals.canceled + tally.totals.found + result >= tally.totals.received
+  }
+
+  // A booth that balances is never said to have lost a paper.
+  claim if every tally in tallies { adds_up(tally.totals) } { result == 0 }
+
+  tallies.sum(tally => max(-tally.totals.paper_gap(), 0))
+}
+
+// The papers that were canceled or found beyond those received, with each election by itself.
+pub fn extra(tallies: [Tally]) -> Int {
+  claim result == tallies.sum(tally => surplus(tally.totals))
+  claim result >= 0
+  claim every tally in tallies {
+    tally.totals.canceled + tally.totals.found - result <= tally.totals.received
+  }
+
+  claim if every tally in tallies { adds_up(tally.totals) } { result == 0 }
+
+  tallies.sum(tally => max(tally.totals.paper_gap(), 0))
+}
+
+fn Totals.paper_gap(self) -> Int { @canceled + @found - @received }
+
+spec fn shortfall(totals: Totals) -> Int {
+  on_table = totals.canceled + totals.found
+  if totals.received > on_table { totals.received - on_table } else { 0 }
+}
+
+spec fn surplus(totals: Totals) -> Int {
+  on_table = totals.canceled + totals.found
+  if on_table > totals.received { on_table - totals.received } else { 0 }
+}

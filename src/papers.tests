@@ -25,4 +25,19 @@ test "one election's extra papers don't make up for another's missing ones" {
   president = unsorted("president", totals(750, 412, 338, 410))
   senate = unsorted("senate", totals(750, 412, 338, 414))
   expect not all_balance([president, senate])
+  expect missing([president, senate]) == 2 and extra([president, senate]) == 2
+}
+
+test "missing and extra papers go by those received, canceled and found" {
+  (entered, expected) = each(
+    (totals(750, 412, 338, 412), (0, 0)),
+    (totals(750, 412, 338, 411), (1, 0)),
+    (totals(750, 412, 335, 412), (3, 0)),
+    (totals(750, 412, 340, 412), (0, 2)),
+    (totals(750, 421, 338, 412), (0, 0)),
+    (totals(750, 412, 339, 411), (0, 0)),
+    (totals(0, 0, 999_999, 999_999), (0, 1_999_998)),
+  )
+  tallies = [sorted("president", entered)]
+  expect (missing(tallies), extra(tallies)) == expected
 }
