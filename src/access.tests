@@ -48,7 +48,7 @@ fn set_up_booth(name: Str) -> Customer {
 test "no route lets one booth's officials write for another, or an observer write at all" {
   set_time_limit(5m)
   access_test.run(with_server, set_up_booth, read_rows: test_db.rows, [
-    :shared("GET /sites"),
+    :shared("GET /sites/*"),
     :shared("GET /booths/*"),
   ])
 }

@@ -32,6 +32,11 @@ pub data Booth is Json, Row { id: Id<Booths>, site_id: Int, name: Text, election
 // Fails with 404 if there's no such booth.
 pub fn find(edit tx: Tx, id: Int) -> Booth { error.found(tx.find<Booth>(access.booths(), id)) }
 
+// These are in the order that they were set up.
+pub fn at_site(edit tx: Tx, site_id: Int) -> List<Booth> {
+  tx.all<Booth>("select * from {access.booths()} where site_id = {site_id} order by id")
+}
+
 fn add_booth(staff: Staff, edit tx: Tx, new: NewBooth) -> Created<Booth> {
   _ = sites.find(edit tx, new.site_id)
   booths = access.booths_for_staff(staff)

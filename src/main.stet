@@ -13,6 +13,7 @@ import ./accounts
 import ./booths
 import ./closures
 import ./database
+import ./overviews
 import ./recounts
 import ./reports
 import ./revisions
@@ -39,6 +40,7 @@ fn add_routes(edit router: http.Router<Login>) {
   recounts.add_routes(edit router)
   closures.add_routes(edit router)
   reports.add_routes(edit router)
+  overviews.add_routes(edit router)
   router.health("/healthz", () => true)
 }
 

@@ -175,6 +175,12 @@ fn report_of(booth: Booth, revision: Revision?, standing: Standing, nearby: [Bal
   }
 }
 
+// The status and next step of the booth's report, which don't depend on its neighbors.
+pub fn progress(booth: Booth, latest: Revision?, standing: Standing) -> (Status, NextStep?) {
+  report = report_of(booth, latest, standing, nearby: [])
+  (report.status, report.next_step)
+}
+
 // Whether the next step of a booth whose latest revision this is would be `close`. That's the same
 // whatever its neighbors have entered, so a closure needn't read their totals.
 pub fn can_close(booth: Booth, latest: Revision, standing: Standing) -> Bool {

@@ -1,0 +1,66 @@
+// An overview says where each of a site's booths stands now, and how many papers are missing. Like
+// a report, it's worked out for each request, and never saved.
+import json { Json }
+import server/db { Tx }
+import server/http { SignedIn }
+import server/row_ids { Id }
+import server/verbs { Verbs }
+import ./access { Booths, Login }
+import ./booths { Booth }
+import ./papers
+import ./piles { Standing }
+import ./recounts
+import ./reports
+import ./revisions { Revision }
+import ./sites { Site }
+import ./status { NextStep, Status }
+
+// A query can't write, and all of its statements see the database as it was at one moment.
+pub fn add_routes(edit router: http.Router<Login>) {
+  router.query("GET /sites/:site_id/overview", show_overview)
+}
+
+// A booth that has entered nothing has no `missing` or `extra`, since 0 would say that all is well.
+data Summary {
+  id: Id<Booths>,
+  name: Text,
+  revision: Int?,
+  status: Status,
+  next_step: NextStep?,
+  missing: Int?,
+  extra: Int?,
+}
+
+Summary is Json { writes_null = true }
+
+data Overview is Json { site: Site, missing: Int, extra: Int, booths: List<Summary> }
+
+fn show_overview(_: SignedIn<Login>, edit tx: Tx, site_id: Int) -> Overview {
+  site = sites.find(edit tx, site_id)
+  summaries = booths.at_site(edit tx, site_id).map(booth => {
+    id = booth.id.value
+    latest = revisions.find(edit tx, id, revisions.latest_number(edit tx, id))
+    summary_of(booth, latest, recounts.standing(edit tx, id))
+  })
+
+  Overview {
+    site,
+    missing: summaries.sum(summary => summary.missing else 0),
+    extra: summaries.sum(summary => summary.extra else 0),
+    booths: summaries,
+  }
+}
+
+fn summary_of(booth: Booth, latest: Revision?, standing: Standing) -> Summary {
+  (current, next_step) = reports.progress(booth, latest, standing)
+  tallies = latest.map(shown => shown.tallies.map(tested => tested.tally.value))
+  Summary {
+    id: booth.id,
+    name: booth.name,
+    revision: latest?.number,
+    status: current,
+    next_step,
+    missing: tallies.map(each => papers.missing(each)),
+    extra: tallies.map(each => papers.extra(each)),
+  }
+}

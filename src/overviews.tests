@@ -1,0 +1,130 @@
+import keys { KeyChecks }
+import server/scenarios { Reply, TestClient, anonymous }
+import server/test_db
+import ./papers { Tally, sorted, totals, unsorted }
+import ./scene {
+  add_booth, add_observer, add_official, add_site, add_staff, admin, basica, confirm, enter,
+  one_gone, recount, sheet, with_server,
+}
+
+with scenarios
+with Keys, KeyChecks = scene.fake_keys()
+
+fn overview(client: TestClient, site: Int) -> Reply { client.get("/sites/{site}/overview") }
+
+// A booth's `missing` and `extra`.
+fn booth_gaps(seen: Reply, at: Int) -> (Int, Int) {
+  (seen.int_at("booths.{at}.missing"), seen.int_at("booths.{at}.extra"))
+}
+
+fn site_gaps(seen: Reply) -> (Int, Int) { (seen.int_at("missing"), seen.int_at("extra")) }
+
+// Two new officials enter and confirm the booth's first revision.
+fn sign(booth: Int, tallies: List<Tally>) {
+  expect enter(add_official("First at {booth}", booth), booth, 0, tallies).status() == 201
+  expect confirm(add_official("Second at {booth}", booth), booth, 1).status() == 201
+}
+
+test "booths are listed as they were set up, and one that has entered nothing has nulls" {
+  with_server(() => {
+    (site, olga) = (add_site(), add_observer("Olga"))
+    start = `{"site":{"id":1,"name":"Escuela Juárez"},"missing":0,"extra":0,"booths":`
+    expect overview(olga, site).body == start + `[]}`
+
+    _ = add_booth(site, "Contigua")
+    sign(add_booth(site, "Básica"), sheet())
+    expect overview(olga, site).body
+      == start
+        + `[{"id":1,"name":"Contigua","revision":null,"status":"awaiting_totals",`
+        + `"next_step":null,"missing":null,"extra":null},`
+        + `{"id":2,"name":"Básica","revision":1,"status":"accounted_for",`
+        + `"next_step":null,"missing":0,"extra":0}]}`
+  })
+}
+
+test "missing papers are those of the latest revision, confirmed or not" {
+  with_server(() => {
+    (site, olga) = (add_site(), add_observer("Olga"))
+    booth = add_booth(site)
+    ana = add_official("Ana", booth)
+    _ = enter(ana, booth, 0, sheet(one_gone(), totals(750, 412, 338, 410)))
+    seen = overview(olga, site)
+    expect seen.text_at("booths.0.status") == "mismatch"
+    expect seen.text_at("booths.0.next_step") == "recount" and booth_gaps(seen, 0) == (3, 0)
+
+    _ = enter(ana, booth, 1, sheet(one_gone()))
+    after = overview(olga, site)
+    expect after.int_at("booths.0.revision") == 2 and booth_gaps(after, 0) == (1, 0)
+  })
+}
+
+test "one booth's extra paper doesn't offset another's missing one, and other sites don't count" {
+  with_server(() => {
+    site = add_site()
+    sign(add_booth(site), sheet(one_gone()))
+    sign(add_booth(add_site()), sheet(totals(750, 412, 338, 407)))
+    sign(add_booth(site, "Contigua"), sheet(totals(750, 400, 350, 401)))
+    seen = overview(add_observer("Olga"), site)
+    expect seen.int_at("booths.size") == 2 and site_gaps(seen) == (1, 1)
+    expect booth_gaps(seen, 0) == (1, 0) and booth_gaps(seen, 1) == (0, 1)
+  })
+}
+
+test "one election's extra papers don't offset another's missing ones, even if they may be strays" {
+  (short, over) = (totals(750, 412, 338, 410), totals(750, 412, 338, 414))
+  senate = each(sorted("senate", over), unsorted("senate", over))
+  with_server(() => {
+    site = add_site()
+    sign(add_booth(site), [sorted("president", short), senate])
+    seen = overview(add_observer("Olga"), site)
+    expect booth_gaps(seen, 0) == (2, 2) and site_gaps(seen) == (2, 2)
+  })
+}
+
+test "papers canceled count, and papers handed out don't" {
+  (president, expected) = each(
+    (totals(750, 412, 335, 412), (3, 0)),
+    (totals(750, 412, 340, 412), (0, 2)),
+    (totals(750, 421, 338, 412), (0, 0)),
+  )
+  with_server(() => {
+    seen = overview(add_observer("Olga"), basica(president).site)
+    expect booth_gaps(seen, 0) == expected and seen.text_at("booths.0.status") == "mismatch"
+  })
+}
+
+test "a paper is still missing after a recount finds it, and after a closure" {
+  with_server(() => {
+    (booth, olga) = (basica(one_gone()), add_observer("Olga"))
+    _ = recount(booth.ana, booth.id, 1, :found, 412)
+    seen = overview(olga, booth.site)
+    expect seen.text_at("booths.0.next_step") == "resolve" and booth_gaps(seen, 0) == (1, 0)
+
+    _ = recount(booth.ana, booth.id, 1, :found, 411)
+    _ = recount(booth.ana, booth.id, 1, :handed_out, 412)
+    _ = scene.close(booth.beto, booth.id, 1)
+    after = overview(olga, booth.site)
+    expect after.text_at("booths.0.status") == "closed_with_gap"
+    expect after.json_at("booths.0.next_step") == "null"
+    expect booth_gaps(after, 0) == (1, 0) and site_gaps(after) == (1, 0)
+  })
+}
+
+test "every account gets the same overview, and reading it changes nothing" {
+  with_server(() => {
+    site = scene.ready_to_close().site
+    (olga, fer) = (add_observer("Olga"), add_official("Fer", add_booth(add_site())))
+    saul = add_staff("Saúl")
+    before = test_db.read_rows()
+
+    seen = overview(olga, site)
+    expect seen.text_at("booths.0.next_step") == "close"
+    for client in [admin(), saul, fer] { expect overview(client, site).body == seen.body }
+    expect overview(olga, 99).status() == 404
+    expect overview(anonymous(), site).status() == 401 and overview(anonymous(), 99).status() == 401
+    expect test_db.read_rows() == before
+
+    _ = admin().post("/accounts/{olga.get("/me").int_at("id")}/token", "")
+    expect overview(olga, site).status() == 401
+  })
+}
