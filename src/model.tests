@@ -1,6 +1,6 @@
 // Runs generated evenings on the server and on plain lists. The rules' answers are proved, so the
 // lists are put through those same functions. What's tested is which totals the server gives them,
-// and which recounts stand.
+// which recounts stand, and that a site's overview agrees with its booths' reports.
 import json
 import keys { KeyChecks }
 import random
@@ -260,6 +260,43 @@ fn ModelBooth.expect_recounts(self, listed: Reply) {
   }
 }
 
+// The papers that are missing and extra. This is from the ticket's words, and doesn't ask the code.
+fn ModelBooth.gaps(self) -> (Int, Int) {
+  var missing = 0, extra = 0
+  for box in @boxes() {
+    t = box.tally.totals
+    left = t.received - t.canceled - t.found
+    if left > 0 { missing += left } else { extra -= left }
+  }
+
+  (missing, extra)
+}
+
+// `listed` has each of the site's booths, with the report that it gives now.
+fn expect_overview(overview: Reply, listed: [(ModelBooth, Reply)]) {
+  expect overview.int_at("booths.size") == listed.size
+  for i, (booth, report) in listed {
+    expect overview.int_at("booths.{i}.id") == booth.id
+    expect overview.text_at("booths.{i}.name") == booth.place.name
+    for field in ["status", "next_step"] {
+      expect overview.json_at("booths.{i}.{field}") == report.json_at(field)
+    }
+
+    (missing, extra) = booth.gaps()
+    for (field, count) in [
+      ("revision", booth.history.size),
+      ("missing", missing),
+      ("extra", extra),
+    ] {
+      expect overview.json_at("booths.{i}.{field}")
+        == if booth.history.is_empty() { "null" } else { "{count}" }
+    }
+  }
+
+  expect overview.int_at("missing") == listed.sum(((booth, _)) => booth.gaps().0)
+  expect overview.int_at("extra") == listed.sum(((booth, _)) => booth.gaps().1)
+}
+
 // Returns how many revisions were closed.
 fn run_evening(actions: [Action]) -> Int {
   var closed = 0
@@ -269,11 +306,15 @@ fn run_evening(actions: [Action]) -> Int {
     olga = add_observer("Olga")
     for action in actions {
       booths[Int(action.place)].act(action)
-      for booth in booths {
+      reports = booths.map(booth => (booth, olga.get("/booths/{booth.id}/report")))
+      for (booth, report) in reports {
         neighbors = booths.filter(other => other.site == booth.site and other.id != booth.id)
-        nearby = neighbors.flat_map(other => other.boxes())
-        booth.expect_report(olga.get("/booths/{booth.id}/report"), nearby)
+        booth.expect_report(report, nearby: neighbors.flat_map(other => other.boxes()))
       }
+
+      changed = booths[Int(action.place)].site
+      listed = reports.filter(((booth, _)) => booth.site == changed)
+      expect_overview(olga.get("/sites/{changed}/overview"), listed)
     }
 
     for booth in booths {

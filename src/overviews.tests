@@ -1,5 +1,7 @@
 import keys { KeyChecks }
-import server/scenarios { Reply, TestClient, anonymous }
+import sql
+import tasks
+import server/scenarios { Reply, TestClient, anonymous, wait }
 import server/test_db
 import ./papers { Tally, sorted, totals, unsorted }
 import ./scene {
@@ -126,5 +128,60 @@ test "every account gets the same overview, and reading it changes nothing" {
 
     _ = admin().post("/accounts/{olga.get("/me").int_at("id")}/token", "")
     expect overview(olga, site).status() == 401
+  })
+}
+
+fn is_holding_up(edit tx: db.Tx) -> Bool {
+  tx.one<Int>("""
+    select 1 from pg_locks where not granted and pg_backend_pid() = any(pg_blocking_pids(pid)) limit 1
+    """)
+    is not none
+}
+
+// Locks a table until a reader is waiting for it, and then saves a confirmed revision with a
+// disputed pile at Básica, a closure at Contigua and a third booth.
+fn change_behind(lock: sql.Statement) {
+  with db.Pool = db.new_pool(), db.Db = test_db.of_scene() {
+    db.transaction(tx => {
+      _ = tx.execute_and_count(lock)
+      while not is_holding_up(edit tx) {}
+      tx.execute("insert into revision values (1, 2, 2)")
+      tx.execute("""
+        insert into tally
+        select 1, 2, unnest(array['president', 'senate']), 750, 412, 338, 410, true
+        """)
+      tx.execute("insert into confirmation values (1, 2, 3)")
+      tx.execute("insert into recount values (1, 3, 2, 'senate', 'found', 412, 2)")
+      tx.execute("insert into closure values (2, 1, 5)")
+      tx.execute("insert into booth (site_id, name, elections) values (1, 'Otra', array['mayor'])")
+    })
+  }
+}
+
+// Requests that merely race seldom save anything between two of an overview's statements.
+test "an overview that's held up halfway shows nothing of what's saved meanwhile" {
+  locks: List<sql.Statement> = [
+    "lock booth", "lock revision", "lock tally", "lock closure", "lock recount",
+  ]
+  lock = locks[each(0..locks.size)]
+  with_server(() => {
+    site = scene.ready_to_close().site
+    next = add_booth(site, "Contigua")
+    sign(next, sheet(one_gone()))
+    (nora, olga) = (add_official("Nora", next), add_observer("Olga"))
+    _ = recount(nora, next, 1, :found, 411)
+    _ = recount(nora, next, 1, :handed_out, 412)
+    before = overview(olga, site).body
+
+    _ = tasks.map_index(2, i => {
+      if i == 0 { return change_behind(lock) }
+      wait(200ms)  // By now, the table is locked.
+      expect overview(olga, site).body == before
+    })
+
+    after = overview(olga, site)
+    expect after.text_at("booths.0.next_step") == "resolve" and site_gaps(after) == (5, 0)
+    expect after.text_at("booths.1.status") == "closed_with_gap"
+      and after.int_at("booths.size") == 3
   })
 }
