@@ -166,6 +166,33 @@ def check_oldest_recounts_stand(path, tokens):
     assert report["status"] == "closed_with_gap" and len(report["settled"]) == 20 * len(PILES)
 
 
+def check_most_missing():
+    """Every paper of every election is missing, at a full site of its own."""
+    site = call(ADMIN, "/sites", {"name": "Escuela Hidalgo"})["id"]
+    totals = {"received": 999_999, "handed_out": 999_999, "canceled": 0, "found": 0}
+    tallies = [{"election": each, "totals": totals, "is_sorted": True} for each in ELECTIONS]
+    booths = [add_booth(site, number) for number in range(BOOTHS)]
+    for path, (first, second) in booths:
+        call(first, f"{path}/revisions", {"replaces": 0, "tallies": tallies})
+        call(second, f"{path}/revisions/1/confirmation", {})
+
+    olga = call(ADMIN, "/accounts", {"name": "Olga", "role": "observer"})["id"]
+    token = call(ADMIN, f"/accounts/{olga}/token", {})["token"]
+    start = time.monotonic()
+    overview = timed("the overview of a full site", lambda: call(token, f"/sites/{site}/overview"))
+    assert time.monotonic() - start < 1
+    assert [f"/booths/{each['id']}" for each in overview["booths"]] == [path for path, _ in booths]
+    assert all((each["missing"], each["extra"]) == (19_999_980, 0) for each in overview["booths"])
+    assert (overview["missing"], overview["extra"]) == (1_999_998_000, 0)
+
+
+def check_all_closed(site):
+    """All the booths but the last lost one paper, and that one lost one for each election."""
+    overview = timed("the overview with recounts", lambda: call(ADMIN, f"/sites/{site}/overview"))
+    assert [each["status"] for each in overview["booths"]] == ["closed_with_gap"] * BOOTHS
+    assert (overview["missing"], overview["extra"]) == (BOOTHS - 1 + len(ELECTIONS), 0)
+
+
 def main():
     with open("server.log", "w") as log:
         settings = {**os.environ, "ADMIN_TOKEN": ADMIN}
@@ -181,6 +208,8 @@ def main():
         timed("the longest history", lambda: check_longest_history(path, tokens[0]))
         check_colleague_can_correct(path, tokens)
         check_oldest_recounts_stand(path, tokens)
+        check_all_closed(site)
+        check_most_missing()
     finally:
         server.terminate()
         server.wait()
