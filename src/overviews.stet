@@ -37,10 +37,12 @@ data Overview is Json { site: Site, missing: Int, extra: Int, booths: List<Summa
 
 fn show_overview(_: SignedIn<Login>, edit tx: Tx, site_id: Int) -> Overview {
   site = sites.find(edit tx, site_id)
-  summaries = booths.at_site(edit tx, site_id).map(booth => {
-    id = booth.id.value
-    latest = revisions.find(edit tx, id, revisions.latest_number(edit tx, id))
-    summary_of(booth, latest, recounts.standing(edit tx, id))
+  listed = booths.at_site(edit tx, site_id)
+  ids = listed.map(booth => booth.id.value)
+  latest = revisions.latest_of_each(edit tx, ids)
+  standing = recounts.standing_at_each(edit tx, ids)
+  summaries = listed.map(booth => {
+    summary_of(booth, latest.get(booth.id.value), standing.get(booth.id.value) else Standing())
   })
 
   Overview {

@@ -112,6 +112,36 @@ test "a paper is still missing after a recount finds it, and after a closure" {
   })
 }
 
+test "booths that are loaded together keep their own totals, signatures and recounts" {
+  with_server(() => {
+    closed = scene.ready_to_close()
+    _ = scene.close(closed.beto, closed.id, 1)
+    site = closed.site
+    [gone, doubted, unsigned, revised] =
+      ["B", "C", "D", "E"].map(name => add_booth(site, name)) else panic("there are four")
+
+    sign(gone, sheet(one_gone()))
+    sign(doubted, sheet())
+    _ = recount(add_official("Caro", doubted), doubted, 1, :found, 411)
+    _ = enter(add_official("Dora", unsigned), unsigned, 0, sheet())
+    sign(revised, sheet(one_gone()))
+    _ = enter(add_official("Eva", revised), revised, 1, sheet())
+
+    seen = overview(admin(), site)
+    for i, (revision, status, next_step, missing) in [
+      (1, "closed_with_gap", "null", 1),
+      (1, "mismatch", `"recount"`, 1),
+      (1, "disputed", "null", 0),
+      (1, "awaiting_confirmation", "null", 0),
+      (2, "awaiting_confirmation", "null", 0),
+    ] {
+      expect seen.int_at("booths.{i}.revision") == revision and booth_gaps(seen, i) == (missing, 0)
+      expect seen.text_at("booths.{i}.status") == status
+      expect seen.json_at("booths.{i}.next_step") == next_step
+    }
+  })
+}
+
 test "every account gets the same overview, and reading it changes nothing" {
   with_server(() => {
     site = scene.ready_to_close().site

@@ -37,15 +37,18 @@ pub data Revision {
 
 pub Revision is Json { writes_null = true }
 
-// Who entered, confirmed or closed the revision with this number.
-data Signed is Row { number: Int, by: Signature }
+// Who entered, confirmed or closed that booth's revision with this number.
+data Signed is Row { booth_id: Int, number: Int, by: Signature }
 data TallyRow is Row { booth_id: Int, revision: Int, tally: Tally }
 
-fn entries(booth_id: Int) -> sql.Rows<Signed> {
+fn Signed.is_of(self, booth_id: Int, number: Int) -> Bool {
+  @booth_id == booth_id and @number == number
+}
+
+fn entries() -> sql.Rows<Signed> {
   """
-    select number, official.id as official_id, official.name, entered_at as at
+    select booth_id, number, official.id as official_id, official.name, entered_at as at
     from {access.revisions()} join {access.names()} official on official.id = entered_by
-    where revision.booth_id = {booth_id}
     """
 }
 
@@ -65,45 +68,73 @@ spec fn is_truly_tested(revision: Revision) -> Bool {
     }
 }
 
-// Returns the revisions that these entries made, with their tallies in the booth's order.
-fn load(edit tx: Tx, booth_id: Int, wanted: [Signed]) -> List<Revision> {
+// A condition on `booth_id` and `revision`.
+type Which {}
+
+// Returns the revisions that these entries made, with their tallies in the booth's order. `which`
+// has to pick out those revisions' rows.
+fn load(edit tx: Tx, wanted: [Signed], which: sql.Fragment<Which>) -> List<Revision> {
   claim if succeeds {
     every revision in result { is_truly_tested(revision) }
   }
 
-  numbers = wanted.map(entry => entry.number)
   rows = tx.all<TallyRow>("""
     select tally.* from {access.tallies()} join {access.booths()} on booth.id = booth_id
-    where booth_id = {booth_id} and revision = any({numbers})
+    where {which}
     order by array_position(booth.elections, election)
     """)
   confirmations = tx.all<Signed>("""
-    select revision as number, official.id as official_id, official.name, confirmed_at as at
+    select booth_id, revision as number, official.id as official_id, official.name, confirmed_at as at
     from {access.confirmations()} join {access.names()} official on official.id = confirmed_by
-    where confirmation.booth_id = {booth_id} and revision = any({numbers})
+    where {which}
     """)
   closures = tx.all<Signed>("""
-    select revision as number, official.id as official_id, official.name, closed_at as at
+    select booth_id, revision as number, official.id as official_id, official.name, closed_at as at
     from {access.closures()} join {access.names()} official on official.id = closed_by
-    where closure.booth_id = {booth_id} and revision = any({numbers})
+    where {which}
     """)
 
   wanted.map(entry => {
-    tallies = rows.filter(row => row.revision == entry.number).map(row => row.tally)
+    (booth_id, number) = (entry.booth_id, entry.number)
+    own = rows.filter(row => row.booth_id == booth_id and row.revision == number)
+    tallies = own.map(row => row.tally)
     Revision {
-      number: entry.number,
+      number,
       entered: entry.by,
-      confirmed: confirmations.first_where(signed => signed.number == entry.number)?.by,
-      closed: closures.first_where(signed => signed.number == entry.number)?.by,
+      confirmed: confirmations.first_where(signed => signed.is_of(booth_id, number))?.by,
+      closed: closures.first_where(signed => signed.is_of(booth_id, number))?.by,
       is_balanced: papers.all_balance(tallies),
       tallies: tallies.map(test_tally),
     }
   })
 }
 
+fn load_at_booth(edit tx: Tx, booth_id: Int, wanted: [Signed]) -> List<Revision> {
+  numbers = wanted.map(entry => entry.number)
+  load(edit tx, wanted, "booth_id = {booth_id} and revision = any({numbers})")
+}
+
 pub fn find(edit tx: Tx, booth_id: Int, number: Int) -> Revision? {
-  found = tx.all<Signed>("select * from {entries(booth_id)} entry where number = {number}")
-  load(edit tx, booth_id, found).first()
+  found = tx.all<Signed>("""
+    select * from {entries()} entry where booth_id = {booth_id} and number = {number}
+    """)
+  load_at_booth(edit tx, booth_id, found).first()
+}
+
+// Returns the latest revision of each of these booths that has one, by the booth's id.
+pub fn latest_of_each(edit tx: Tx, booth_ids: [Int]) -> Map<Int, Revision> {
+  found = tx.all<Signed>("""
+    select entry.* from unnest({booth_ids}::bigint[]) as wanted (id), lateral (
+      select * from {entries()} entry where booth_id = wanted.id order by number desc limit 1) entry
+    """)
+  (ids, numbers) = (found.map(entry => entry.booth_id), found.map(entry => entry.number))
+  loaded = load(edit tx, found, """
+    (booth_id, revision) in (select * from unnest({ids}::bigint[], {numbers}::bigint[]))
+    """)
+
+  var latest = Map<Int, Revision>()
+  for at, revision in take loaded { latest[ids[at]] = revision }
+  latest
 }
 
 // This is 0 for a booth that has entered nothing.
@@ -121,8 +152,8 @@ fn list_revisions(
   paging: Paging,
 ) -> Page<Revision> {
   _ = booths.find(edit tx, booth_id)
-  page = tx.page<Signed>(entries(booth_id), "number", paging.page())
-  Page { items: load(edit tx, booth_id, page.items), next: page.next }
+  page = tx.page<Signed>(entries().where("booth_id = {booth_id}"), "number", paging.page())
+  Page { items: load_at_booth(edit tx, booth_id, page.items), next: page.next }
 }
 
 fn show_revision(_: SignedIn<Login>, edit tx: Tx, booth_id: Int, number: Int) -> Revision {
