@@ -45,6 +45,14 @@ fn show_overview(_: SignedIn<Login>, edit tx: Tx, site_id: Int) -> Overview {
     summary_of(booth, latest.get(booth.id.value), standing.get(booth.id.value) else Standing())
   })
 
+  overview_of(site, summaries)
+}
+
+fn overview_of(site: Site, summaries: [Summary]) -> Overview {
+  claim result.site == site and result.booths == summaries
+  claim result.missing == summaries.sum(each => if each.missing is some(count) { count } else { 0 })
+  claim result.extra == summaries.sum(each => if each.extra is some(count) { count } else { 0 })
+
   Overview {
     site,
     missing: summaries.sum(summary => summary.missing else 0),
@@ -54,6 +62,22 @@ fn show_overview(_: SignedIn<Login>, edit tx: Tx, site_id: Int) -> Overview {
 }
 
 fn summary_of(booth: Booth, latest: Revision?, standing: Standing) -> Summary {
+  claim result.id == booth.id and result.name == booth.name
+  claim (result.status, result.next_step) == reports.progress(booth, latest, standing)
+  claim if latest is none {
+    result.revision is none and result.missing is none and result.extra is none
+  }
+
+  claim if latest is some(shown) {
+    entered = shown.tallies.map(tested => tested.tally.value)
+    result.revision == shown.number
+      and result.missing == papers.missing(entered)
+      and result.extra == papers.extra(entered)
+  }
+
+  // A booth that's shown as done never has a paper missing, or one too many.
+  claim if result.status is :accounted_for { result.missing == 0 and result.extra == 0 }
+
   (current, next_step) = reports.progress(booth, latest, standing)
   tallies = latest.map(shown => shown.tallies.map(tested => tested.tally.value))
   Summary {

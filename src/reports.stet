@@ -177,6 +177,12 @@ fn report_of(booth: Booth, revision: Revision?, standing: Standing, nearby: [Bal
 
 // The status and next step of the booth's report, which don't depend on its neighbors.
 pub fn progress(booth: Booth, latest: Revision?, standing: Standing) -> (Status, NextStep?) {
+  claim every nearby: List<BallotBox> {
+    if report_of(booth, latest, standing, nearby) returns shown {
+      result.0 == shown.status and result.1 == shown.next_step
+    }
+  }
+
   report = report_of(booth, latest, standing, nearby: [])
   (report.status, report.next_step)
 }
