@@ -8,7 +8,8 @@ four totals for each election, and a second official confirms them. The service 
 If one is off, it says which pile to recount first, and suggests any of these that would close the
 gap exactly: papers dropped in a neighboring box, two totals written in each other's places, or two
 swapped digits. Officials record their recounts, and if those bear out the gap, they close the booth
-with it. Observers can read every revision, recount and closure. NOTES.md says how the spec was read.
+with it. Observers can read every revision, recount and closure, and see a whole site at a glance.
+NOTES.md says how the spec was read.
 
 ## Running it
 
@@ -68,6 +69,7 @@ call $BETO /booths/1/revisions/2/closure '{}'
 | `POST /booths/:id/revisions/:number/recounts` | Its officials | An `election`, a `pile` and its `count`, on the latest revision, unless that's closed |
 | `POST /booths/:id/revisions/:number/closure` | Its other officials | Closing the latest revision with its gap, once `next_step` is `close`. The body is empty, or `{}` |
 | `GET /booths/:id/report` | Any account | The status, the next step, what to recount, the `settled` and `disputed` piles, the explanations and the latest revision |
+| `GET /sites/:id/overview` | Any account | Each booth's latest `revision`, `status`, `next_step`, `missing` and `extra`, and the site's sums of those last two |
 | `GET /booths/:id/recounts` | Any account | Every recount, oldest first, and who counted it when |
 | `GET /booths/:id/revisions`, `…/:number` | Any account | Each revision, its gaps, and who `entered`, `confirmed` and `closed` it when |
 | `GET /me`, `/sites`, `/booths?site_id=`, `/booths/:id` | Any account | Finding a booth |
@@ -82,6 +84,10 @@ call $BETO /booths/1/revisions/2/closure '{}'
   a box, `resolve` a disputed pile, `recount` an advised one, `confirm`, `close`.
 - `stock_gap` and `box_gap` are how far the two balances are off: negative if papers are missing,
   and positive if there are too many.
+- An overview has all of a site's booths, in the order that they were set up, with no pages. `missing`
+  is the papers received that are neither canceled nor found, and `extra` is those canceled or found
+  beyond the papers received. Each election is counted by itself, so a booth can have both. A booth
+  that has entered nothing has null for those and for `revision`, and adds nothing to the site's sums.
 - A list has `items`, and if there are more, a `next` to pass as `?after=`.
 - To retry a write safely, send it with the same `Idempotency-Key` header.
 
@@ -114,12 +120,20 @@ neighbors' totals were loaded:
   that's listed first, the first pile is that one. Where it could be `received` or `canceled`, it's
   `canceled`.
 
+**Proved** of each booth in an overview, for whatever revision and standing recounts were loaded for it:
+- Its `status` and `next_step` are those that a report gives for the same revision and recounts,
+  whatever the neighbors entered.
+- Its `missing` is the sum of each election's own shortfall in that revision, and its `extra` the sum
+  of each one's surplus. So neither is negative, and no election offsets another. Both are 0 if the
+  booth is `accounted_for`. They and `revision` are null exactly when no revision was loaded.
+- The site's `missing` and `extra` are the sums of those of the booths that are listed.
+
 The proofs start once the rows are loaded, and stop before the report is written as JSON. They don't
 say that a request succeeds, or which recounts still stand.
 
-**Checked by the compiler,** for routes that are added later too: a report only reads, so it can't
-change a count. No handler can write to the database but the eight that src/main.stet lists. Only
-that file and src/access.stet, which have no handlers, can add to the server library's log.
+**Checked by the compiler,** for routes that are added later too: a report or an overview only reads,
+so it can't change a count. No handler can write to the database but the eight that src/main.stet lists.
+Only that file and src/access.stet, which have no handlers, can add to the server library's log.
 
 **Checked by the database at every write,** and not proved:
 - Revisions, confirmations, recounts and closures are never updated or deleted, so no total changes.
@@ -138,6 +152,12 @@ that file and src/access.stet, which have no handlers, can add to the server lib
 - That a report loads the latest revision, its confirmation and closure, the recounts that still stand
   and the same site's latest boxes, and writes them out unchanged. That every recount is listed, in
   order. Generated evenings are compared with plain lists (src/model.tests).
+- That an overview lists just its site's booths, in order, and loads for each the revision and recounts
+  that its report would. That it's all of one moment, which it has from reading one snapshot of the
+  database: a test holds it up halfway, and saves changes behind it.
+- That the overview of 100 booths of 20 elections, with one revision each, takes under a second
+  (test/largest.py). It takes about 0.04 s. Long histories cost more: up to 0.15 s for each booth that
+  has 1,000 revisions since all 80 of its piles were recounted, as in that booth's own report.
 - The explanations' wording and order, and that none is listed twice. The rest of the advice's order,
   such as that the box with too many papers, or the widest gap, comes first. The order of `settled` and
   `disputed`.
