@@ -93,43 +93,44 @@ call $BETO /booths/1/revisions/2/closure '{}'
 
 ## What's proved, and what isn't
 
-**Proved** of every report, for whatever revision it shows, and whatever standing recounts and
-neighbors' totals were loaded:
-- Its status is the right one of the seven for that revision. So a booth is `accounted_for` exactly
-  when it has totals, they're confirmed, every box is sorted, no pile is disputed, and each election
-  meets both balances by itself. A revision is loaded with an `is_balanced` and gaps that are true of
-  its totals.
+The proofs cover what's worked out from totals and recounts once they're loaded. Loading the right
+ones, telling which recounts still stand, and writing the reply are only tested. So is the `message`
+that puts an explanation into words. No proof says that a request succeeds.
+
+**Proved** of every report:
+- Its `status` is the right one of the seven. So a booth is `accounted_for` exactly when it has totals,
+  they're confirmed, every box is sorted, no pile is disputed, and each election meets both balances by
+  itself. A revision's `is_balanced` and gaps are true of its totals.
 - `settled` has just the piles whose standing recount equals their total, and `disputed` just those
   whose recount differs.
 - Its `next_step` is the right one, whatever the neighbors entered. So it's `close` exactly when the
   booth is a mismatch, its totals are confirmed, every box is sorted, no pile is disputed, and every
-  pile in a balance that's off is settled. The test that a closure has to pass is proved to be the same.
-- Every explanation involves one of that revision's boxes. Each box that it touches is out of balance
-  as entered, and would meet both balances exactly. It alters only the totals that it names: by
-  exchanging two of them, by exchanging two digits of one, or by moving papers without making or
-  losing any.
+  pile in a balance that's off is settled. A closure has to pass the same test.
+- Every explanation involves one of the booth's own boxes, and would close the gap exactly. Each box
+  that it touches is out of balance as entered, and would then meet both balances.
+- An explanation is one slip, and alters no other total. It swaps two of one election's totals, swaps
+  two digits of one total, or moves papers from one box to one other, without making or losing any.
 - A wrong box is the same election's at another booth, or another election's unsorted box at the same
   booth. So a sorted box's extra papers never explain another election's missing ones.
-- No swap is offered that would alter a settled pile. Every other explanation that fits is offered.
-- There's a pile to recount exactly when some pile in a balance that's off isn't settled. A pile is
-  listed exactly if it isn't settled, and is in such a balance or an explanation points to it. Each is
-  of an election that doesn't balance in that revision.
-- The listed piles that an explanation points to come ahead of the rest. The first is one that the
-  first explanation points to, if there is one and none of its piles is settled.
+- Every slip of those three kinds that fits is offered, except a swap that would alter a settled pile,
+  which never is. So a gap that has no explanation may still be innocent, as when there were two slips.
+- A pile is advised for a recount exactly when it isn't settled, and either it's in a balance that's
+  off or an explanation points to it. It's always of an election that doesn't balance at this booth.
+  The advice is empty exactly when every pile in a balance that's off is settled.
+- Piles that an explanation points to are advised ahead of the rest. `recount_first` is one of the first
+  explanation's piles, as long as none of those is settled.
 - With no explanation and nothing settled, if one miscount could be all that's wrong with the election
-  that's listed first, the first pile is that one. Where it could be `received` or `canceled`, it's
-  `canceled`.
+  that's advised first, `recount_first` is that pile. Where it could be `received` or `canceled`, it's
+  `canceled`. This is proved except where only `received` could be the miscount, as when more papers
+  were handed out than received. There the service wrongly puts `canceled` first (REVIEWS.md).
 
-**Proved** of each booth in an overview, for whatever revision and standing recounts were loaded for it:
-- Its `status` and `next_step` are those that a report gives for the same revision and recounts,
+**Proved** of every overview:
+- A booth's `status` and `next_step` are those that a report gives for the same revision and recounts,
   whatever the neighbors entered.
-- Its `missing` is the sum of each election's own shortfall in that revision, and its `extra` the sum
-  of each one's surplus. So neither is negative, and no election offsets another. Both are 0 if the
-  booth is `accounted_for`. They and `revision` are null exactly when no revision was loaded.
+- A booth's `missing` is the sum of each election's own shortfall, and its `extra` the sum of each
+  one's surplus. So neither is negative, and no election offsets another. Both are 0 if the booth is
+  `accounted_for`. They and `revision` are null exactly when the booth has no revision.
 - The site's `missing` and `extra` are the sums of those of the booths that are listed.
-
-The proofs start once the rows are loaded, and stop before the report is written as JSON. They don't
-say that a request succeeds, or which recounts still stand.
 
 **Checked by the compiler,** for routes that are added later too: a report or an overview only reads,
 so it can't change a count. No handler can write to the database but the eight that src/main.stet lists.
