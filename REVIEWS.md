@@ -55,3 +55,56 @@ These follow README.md or NOTES.md, so they aren't bugs, but each could hurt a u
   and the headers didn't reach the log. The database refused to delete or truncate recounts.
 - A booth with 2,000 revisions (a report in 0.2 s), and a database of 160,000 booths (an ordinary
   report or overview in under 0.01 s).
+
+## 2027-01-07, a second review, at 9e30f40
+This one looked where the first didn't: at what explanations say, at running the service, and at the
+times that observers read. Totals are written as above.
+
+### Bugs
+No new one. Bug 1 above is still there: 75/412/338/412 is still told to recount `canceled` first.
+
+### For the owner to decide
+Each of these was seen on the running server. The likeliest to hurt a user come first.
+- **An election that's left at zeros is accounted for.** With president at 750/412/338/412 and senate at
+  0/0/0/0, sorted and confirmed, the booth is `accounted_for` with 0 missing. Nothing says how many
+  papers a booth should have received, so a form that starts at 0 could hide a whole election.
+- **A total can be changed against its own recount, with no dispute.** President was 750/412/338/411,
+  `found` was recounted as 411, and the booth closed with its gap. A new revision said 412, and once
+  that was confirmed, the booth was `accounted_for` and the site had 0 missing. The only recount of
+  that box still says 411. That's right if the paper turned up, but nobody has to recount to show it.
+- **Restoring a backup lets people who were shut out back in.** After a `pg_dump`, a member of staff's
+  token was replaced, and got 401. After `pg_restore` it worked again, and issued a token for an
+  official. The statement in NOTES.md that ends every token cures that, but nothing says to run it
+  after a restore.
+- **An older build calls a disputed booth `accounted_for`.** The build from before recounts (bb6032e)
+  starts on today's database, with only a line in its log. Beside today's build, it gave
+  `accounted_for` for a `disputed` booth, and `mismatch` for a closed one. So don't go back that far.
+- **One extra paper is offered to two booths.** With president 1 over at one booth and 1 short at two
+  others, each of those is told that its paper may be in that box. Neither is told of the other.
+- **A recount can be dated just after the closure of its revision.** With four officials writing to a
+  booth at once, on two copies of the server, one closure's `at` was up to 24 ms before those of three
+  recounts of its revision. It was 1 of some 1,400 closures in such races. An observer who goes by the
+  times would think that a closed booth had been recounted.
+- **A query parameter that a route doesn't know is ignored.** So a confirmation or a closure with
+  `?found=412` is accepted though 411 was entered, where the same in its body is refused. And
+  `/booths?site=1`, or `?site_id=` with no number, lists every site's booths.
+- **Booths' names can still look the same.** One site took "Contigua 1", and the same with two spaces,
+  with a no-break space, and with a zero-width space at its end. An explanation's `message` tells
+  booths apart by name alone.
+
+### What else was tried, and held
+- 19,200 reports of booths with different elections, whose totals were true ones with up to two slips.
+  Against a model written for this review, all 12,181 explanations had the right words, order and
+  `would_be`. The advice followed the explanations and then the widest gap, and `settled` was in order.
+- Two copies of the server on one database: 130 booths racing for a site's 100 places, four spellings of
+  one name at once, and 14,400 racing writes at 60 booths. None got a 5xx, and the tables had just as
+  many rows as there were 201s.
+- Cutting the connection to the database 946 times, under 1,600 writes that were retried by key. Each
+  was saved once. Without keys, a write that was told "it can't be done now" was never saved.
+- Upgrading a database that the first build (b3c9b7e) had filled, and a dump and restore. The history
+  read the same after each, and the restored database still refused to change a total.
+- An evening of 2,000 booths, 64 at a time, starting with the statistics of empty tables. All 18,000
+  requests succeeded, and the slowest took 3 s.
+- README.md's walk-through as it's written, `HOSTS`, one key from three officials, twelve twins of one
+  request, and confirmations whose bodies were forms. In a simulation, a key was deleted after its day
+  even though the server had restarted and then sat idle.
