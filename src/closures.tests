@@ -110,6 +110,25 @@ test "an unsorted box can't be closed, and sorting it ends the recount of its pa
   })
 }
 
+test "a booth with a blank election is advised on its gap, but can't be closed" {
+  with_server(() => {
+    booth = basica(one_gone(), senate: scene.zeros())
+    Basica { id, ana, beto, .. } = booth
+    booth.expect_status("awaiting_totals")
+    expect advised(booth.report()) == listing([:found, :handed_out])
+    expect booth.overview().int_at("booths.0.missing") == 1
+
+    _ = recount(ana, id, 1, :found, 411)
+    _ = recount(ana, id, 1, :handed_out, 412)
+    early = scene.close(beto, id, 1)
+    expect early.status() == 409 and early.text_at("code") == "not_ready"
+
+    booth.revise(2, one_gone())
+    booth.expect_status("mismatch", "close")
+    expect scene.close(beto, id, 2).status() == 201
+  })
+}
+
 test "a new revision reopens the booth, and the old one keeps its closure" {
   with_server(() => {
     booth = ready_to_close()

@@ -92,6 +92,29 @@ test "strays are looked for in the latest totals of the same site's booths" {
   })
 }
 
+// ## Blank elections
+
+test "an election that's left at zeros awaits its totals, until `received` is recounted as 0" {
+  with_server(() => {
+    booth = basica(balanced(), senate: scene.zeros())
+    booth.expect_status("awaiting_totals")
+    listed = booth.overview()
+    expect listed.int_at("booths.0.revision") == 1
+    expect listed.int_at("booths.0.missing") == 0 and listed.int_at("booths.0.extra") == 0
+
+    _ = recount(booth.beto, booth.id, 1, :found, 0, "senate")
+    booth.expect_status("awaiting_totals")
+    _ = recount(booth.beto, booth.id, 1, :received, 0, "senate")
+    booth.expect_status("accounted_for")
+  })
+}
+
+test "an election in which nobody voted isn't blank" {
+  with_server(
+    () => basica(balanced(), senate: totals(750, 0, 750, 0)).expect_status("accounted_for")
+  )
+}
+
 // ## Recounts
 
 test "a booth that balances is disputed until its pile's latest recount agrees" {

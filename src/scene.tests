@@ -90,16 +90,17 @@ pub fn add_staff(name: Str) -> TestClient {
 // Básica and its officials, as the tests of recounts and closures start.
 pub data Basica { site: Int, id: Int, ana: TestClient, beto: TestClient }
 
-// Ana has entered these totals for president, and Beto has confirmed them. Senate balances.
-pub fn basica(president: Totals, is_sorted: Bool = true) -> Basica {
+// Ana has entered these totals, and Beto has confirmed them.
+pub fn basica(president: Totals, is_sorted: Bool = true, senate: Totals = balanced()) -> Basica {
   site = add_site()
   id = add_booth(site)
   booth = Basica { site, id, ana: add_official("Ana", id), beto: add_official("Beto", id) }
-  booth.revise(1, president, is_sorted)
+  booth.revise(1, president, is_sorted, senate)
   booth
 }
 
 pub fn one_gone() -> Totals { totals(750, 412, 338, 411) }
+pub fn zeros() -> Totals { totals(0, 0, 0, 0) }
 
 // A paper is gone, and both piles are settled, so the next step is for Beto to close revision 1.
 pub fn ready_to_close() -> Basica {
@@ -110,13 +111,29 @@ pub fn ready_to_close() -> Basica {
 }
 
 // Ana enters the revision with this number, and Beto confirms it.
-pub fn Basica.revise(self, number: Int, president: Totals, is_sorted: Bool = true) {
+pub fn Basica.revise(
+  self,
+  number: Int,
+  president: Totals,
+  is_sorted: Bool = true,
+  senate: Totals = balanced(),
+) {
   tally = Tally { election: "president", totals: president, is_sorted }
-  expect enter(@ana, @id, number - 1, [tally, sorted("senate", balanced())]).status() == 201
+  expect enter(@ana, @id, number - 1, [tally, sorted("senate", senate)]).status() == 201
   expect confirm(@beto, @id, number).status() == 201
 }
 
 pub fn Basica.report(self) -> Reply { admin().get("/booths/{@id}/report") }
+pub fn Basica.overview(self) -> Reply { admin().get("/sites/{@site}/overview") }
+
+// The booth's report and its site's overview both have to say this.
+pub fn Basica.expect_status(self, status: Str, next_step: Str? = none) {
+  step = if next_step is some(name) { json.quote(name) } else { "null" }
+  for (seen, path) in [(@report(), ""), (@overview(), "booths.0.")] {
+    expect seen.text_at("{path}status") == status
+    expect seen.json_at("{path}next_step") == step
+  }
+}
 
 // A report's JSON for these piles of president's.
 pub fn listing(piles: List<Pile>) -> Text {
