@@ -243,5 +243,27 @@ pub Migrations is db.Schema {
               and (own.pile in ('received', 'canceled') or shown.handed_out = shown.found)))
         """,
     ),
+
+    // An election that's all zeros needs a recount of 0 papers received, which still stands.
+    db_rules.on_insert(
+      "closed_once_counted",
+      "closure",
+      """
+        not exists (
+          select 1 from tally shown
+          where shown.booth_id = new.booth_id and shown.revision = new.revision
+            and greatest(shown.received, shown.handed_out, shown.canceled, shown.found) = 0
+            and not exists (
+              select 1
+              from (
+                select revision, count from recount
+                where booth_id = new.booth_id and election = shown.election and pile = 'received'
+                order by number desc limit 1) latest
+              where latest.count = 0 and not exists (
+                select 1 from tally since
+                where booth_id = new.booth_id and election = shown.election
+                  and revision >= latest.revision and received <> 0)))
+        """,
+    ),
   ]
 }

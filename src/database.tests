@@ -153,6 +153,22 @@ test "a closure needs sorted boxes, no dispute, and recounts that still stand" {
   })
 }
 
+test "a closure needs a recount of `received` that still stands, for an election that's all zeros" {
+  with_server(() => {
+    booth = scene.ready_to_close()
+    booth.revise(2, scene.one_gone(), senate: scene.zeros())
+    _ = scene.recount(booth.ana, 1, 2, :found, 0, "senate")
+    expect add_closure(2, 3).contains("closed_once_counted")
+    _ = scene.recount(booth.ana, 1, 2, :received, 0, "senate")
+
+    booth.revise(3, scene.one_gone())
+    booth.revise(4, scene.one_gone(), senate: scene.zeros())
+    expect add_closure(4, 3).contains("closed_once_counted")
+    _ = scene.recount(booth.ana, 1, 4, :received, 0, "senate")
+    expect add_closure(4, 3) == "saved"
+  })
+}
+
 test "a closure needs a recount of just the piles in a balance that's off" {
   (entered, needed) = each(
     (totals(750, 412, 338, 411), List<Pile>() + [:handed_out, :found]),

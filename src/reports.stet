@@ -75,6 +75,11 @@ fn report_of(booth: Booth, revision: Revision?, standing: Standing, nearby: [Bal
       and all_sorted(shown)
       and shown.confirmed is not none)
 
+  // Officials are never sent home while there's an election that nobody has counted.
+  claim if result.status is :accounted_for or result.next_step is some(:close) {
+    revision is some(shown) and all_counted(shown, standing)
+  }
+
   claim (result.next_step is not none) == (result.status is :mismatch)
   claim if result.next_step is some(step) and revision is some(shown) {
     step == step_for(shown, standing)
@@ -227,6 +232,14 @@ spec fn all_add_up(shown: Revision) -> Bool {
 
 spec fn all_sorted(shown: Revision) -> Bool {
   every tested in shown.tallies { tested.tally.value.is_sorted }
+}
+
+// Each election has papers to show, or an official has checked that it got none.
+spec fn all_counted(shown: Revision, standing: Standing) -> Bool {
+  every tested in shown.tallies {
+    tally = tested.tally.value
+    (any pile: Pile { tally.totals.count(pile) > 0 }) or piles.is_settled(tally, :received, standing)
+  }
 }
 
 spec fn has_dispute(shown: Revision, standing: Standing) -> Bool {
