@@ -24,6 +24,7 @@ None.
 12. A site's overview shows the whole site as it was at one moment, and gives each booth the status and
     next step that its own report would have given then.
 13. Reading an overview changes nothing.
+14. A booth is never `accounted_for`, and can't be closed, while an election is blank.
 
 ## Other rules
 ### Totals and explanations
@@ -48,6 +49,8 @@ None.
   with revisions.
 - Booths at a site share an election if they give it the same code: 1 to 40 of a-z, 0-9 and `_`.
 - Totals that don't balance may be confirmed, since a paper may really be gone.
+- A revision with a blank election can be entered, confirmed and recounted. It gets advice,
+  explanations, `missing` and `extra` like any other, though the booth is `awaiting_totals`.
 - A confirmed booth can still enter a new revision, which needs a confirmation of its own. A revision
   is confirmed once at most, and not after it's been replaced.
 - A confirmation or a closure that carries totals is refused, even if they're those entered.
@@ -65,6 +68,7 @@ None.
   `next_step` is `close`. It needn't be the one who confirmed it.
 - A new revision reopens a closed booth, and needs its own confirmation and closure, even if its
   totals are the same. Recounts that still stand carry over.
+- A revision that an older build closed stays `closed_with_gap`, even if it couldn't be closed today.
 - A recount replies with itself, and a closure with its revision. Their own error codes are `election`
   (400), and `too_many_recounts`, `already_closed` and `not_ready` (409).
 

@@ -75,9 +75,12 @@ call $BETO /booths/1/revisions/2/closure '{}'
 | `GET /me`, `/sites`, `/booths?site_id=`, `/booths/:id` | Any account | Finding a booth |
 | `GET /healthz` | Anyone | Whether this copy takes requests. It stays 200 while the database is down, and the rest get 503 |
 
-- A `status` is the first of these that applies: `awaiting_totals`, `closed_with_gap`, `mismatch`,
+- A `status` is the first of these that applies: `closed_with_gap`, `awaiting_totals`, `mismatch`,
   `disputed`, `awaiting_sorting`, `awaiting_confirmation`, `accounted_for`. A box `is_sorted` once any
   papers of other elections have been taken out of it, and counted where they belong.
+- A booth is `awaiting_totals` until it has a revision, and while any election is blank. That's while
+  its four totals are all 0 and its `received` isn't settled. So a booth that really got no papers
+  recounts `received` as 0. Nothing else checks how many papers a booth should have received.
 - A pile is `settled` if its latest recount equals its total, and `disputed` if it doesn't. A revision
   that changes the total ends that recount, so a corrected total needs another (NOTES.md).
 - `next_step` is null unless the status is `mismatch`. Then it's the first of these that applies: `sort`
@@ -99,13 +102,13 @@ that puts an explanation into words. No proof says that a request succeeds.
 
 **Proved** of every report:
 - Its `status` is the right one of the seven. So a booth is `accounted_for` exactly when it has totals,
-  they're confirmed, every box is sorted, no pile is disputed, and each election meets both balances by
-  itself. A revision's `is_balanced` and gaps are true of its totals.
+  they're confirmed, no election is blank, every box is sorted, no pile is disputed, and each election
+  meets both balances by itself. A revision's `is_balanced` and gaps are true of its totals.
 - `settled` has just the piles whose standing recount equals their total, and `disputed` just those
   whose recount differs.
 - Its `next_step` is the right one, whatever the neighbors entered. So it's `close` exactly when the
-  booth is a mismatch, its totals are confirmed, every box is sorted, no pile is disputed, and every
-  pile in a balance that's off is settled. A closure has to pass the same test.
+  booth is a mismatch (so no election is blank), its totals are confirmed, every box is sorted, no pile
+  is disputed, and every pile in a balance that's off is settled. A closure has to pass the same test.
 - Every explanation involves one of the booth's own boxes, and would close the gap exactly. Each box
   that it touches is out of balance as entered, and would then meet both balances.
 - An explanation is one slip, and alters no other total. It swaps two of one election's totals, swaps
@@ -145,8 +148,8 @@ Only that file and src/access.stet, which have no handlers, can add to the serve
 - A recount is by an official of the booth, and of one of its piles. It's on the latest revision, and
   only until that's closed.
 - A revision is closed once at most, while it's the latest, and by an official of its booth who didn't
-  enter it. It has to be confirmed, with every box sorted, no pile disputed, and every pile in a
-  balance that's off settled. The database works out for itself which recounts stand.
+  enter it. It has to be confirmed, with no election blank, every box sorted, no pile disputed, and
+  every pile in a balance that's off settled. The database works out for itself which recounts stand.
 - No token is stored for the admin.
 
 **Only tested:**

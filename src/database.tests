@@ -6,7 +6,7 @@ import server/test_db
 import ./main
 import ./papers { Pile, totals }
 import ./scene {
-  add_booth, add_official, add_site, add_staff, admin, confirm, enter, sheet, with_server,
+  Basica, add_booth, add_official, add_site, add_staff, admin, confirm, enter, sheet, with_server,
   with_token,
 }
 
@@ -254,5 +254,47 @@ test "a mismatch from before there were recounts can be recounted and closed" {
     _ = scene.recount(beto, 1, 1, :found, 411)
     _ = scene.recount(beto, 1, 1, :handed_out, 412)
     expect scene.close(beto, 1, 1).status() == 201
+  })
+}
+
+// Upgrades a database whose build had no rule about blank elections or ended recounts. Beto had
+// closed revision 1, with a paper gone and senate at zeros, and then `later_rows` were added.
+fn with_older_closure(later_rows: List<Sql>, scene: fn(Basica)) {
+  older_rows: List<Sql> = [
+    "insert into site (name) values ('Escuela Juárez')",
+    "insert into booth (site_id, name, elections) values (1, 'Básica', array['president', 'senate'])",
+    """
+      insert into account (name, role, booth_id, token_hash)
+      values ('Ana', 'official', 1, sha256('for Ana')), ('Beto', 'official', 1, sha256('for Beto'))
+      """,
+    """
+      with added as (insert into revision values (1, 1, 2))
+      insert into tally
+      values (1, 1, 'president', 750, 412, 338, 411, true), (1, 1, 'senate', 0, 0, 0, 0, true)
+      """,
+    "insert into confirmation values (1, 1, 3)",
+    """
+      insert into recount
+      values (1, 1, 1, 'president', 'found', 411, 2), (1, 2, 1, 'president', 'handed_out', 412, 2)
+      """,
+    "insert into closure values (1, 1, 3)",
+  ]
+
+  test_db.run(main.main, Migrations.steps[..33], inserts: older_rows + later_rows, () => {
+    scene(Basica {
+      site: 1,
+      id: 1,
+      ana: with_token("Ana", "for Ana"),
+      beto: with_token("Beto", "for Beto"),
+    })
+  })
+}
+
+test "a revision that was closed with a blank election stays closed, and a new one can't be" {
+  with_older_closure([], booth => {
+    booth.expect_status("closed_with_gap")
+    booth.revise(2, scene.one_gone(), senate: scene.zeros())
+    booth.expect_status("awaiting_totals")
+    expect scene.close(booth.beto, 1, 2).status() == 409
   })
 }

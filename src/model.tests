@@ -1,6 +1,6 @@
-// Runs generated evenings on the server and on plain lists. The rules' answers are proved, so the
-// lists are put through those same functions. What's tested is which totals the server gives them,
-// which recounts stand, and that a site's overview agrees with its booths' reports.
+// Runs generated evenings on the server and on plain lists. Explanations and advice are proved, so
+// the lists are put through those same functions. What's tested is which totals the server gives
+// them, which recounts stand, each status, and that a site's overview agrees with its reports.
 import json
 import keys { KeyChecks }
 import random
@@ -9,7 +9,6 @@ import ./explanations { BallotBox }
 import ./papers { Count, ElectionPile, Pile, Tally, Totals, totals }
 import ./advice
 import ./scene { add_booth, add_observer, add_official, add_site, confirm, enter, with_server }
-import ./status
 
 with scenarios
 with Keys, KeyChecks = scene.fake_keys()
@@ -23,6 +22,7 @@ table Slip | counted: Totals {
   over     | totals(750, 500, 250, 502)
   digits   | totals(750, 412, 383, 412)
   reversed | totals(750, 338, 412, 412)
+  zeros    | totals(0, 0, 0, 0)
 }
 
 // A box with no slip balances.
@@ -173,8 +173,26 @@ fn ModelBooth.recounted(self, agrees: Bool) -> List<ElectionPile> {
   found
 }
 
-// This is from the ticket's rule for closing, and doesn't ask the code.
+// This and `next_step` are from README.md's words, and don't ask the code.
+fn ModelBooth.status(self) -> Text {
+  latest = @history.last() else return "awaiting_totals"
+  if latest.closed_by is not none { return "closed_with_gap" }
+  for Tally { election, totals: t, .. } in latest.tallies {
+    is_checked = @recounted(agrees: true).has(ElectionPile { election, pile: :received })
+    if t == totals(0, 0, 0, 0) and not is_checked { return "awaiting_totals" }
+  }
+
+  for Tally { totals: t, .. } in latest.tallies {
+    if t.received != t.handed_out + t.canceled or t.handed_out != t.found { return "mismatch" }
+  }
+
+  if not @recounted(agrees: false).is_empty() { return "disputed" }
+  if latest.tallies.any(tally => not tally.is_sorted) { return "awaiting_sorting" }
+  if latest.confirmed_by is none { "awaiting_confirmation" } else { "accounted_for" }
+}
+
 fn ModelBooth.next_step(self) -> Text? {
+  if @status() != "mismatch" { return none }
   latest = try @history.last()
   var in_doubt = List<ElectionPile>()
   for Tally { election, totals: t, .. } in latest.tallies {
@@ -184,7 +202,6 @@ fn ModelBooth.next_step(self) -> Text? {
     in_doubt += off.map(pile => ElectionPile { election, pile })
   }
 
-  if in_doubt.is_empty() or latest.closed_by is not none { return none }
   if latest.tallies.any(tally => not tally.is_sorted) { return "sort" }
   if not @recounted(agrees: false).is_empty() { return "resolve" }
   if in_doubt.any(pile => not @recounted(agrees: true).has(pile)) { return "recount" }
@@ -221,13 +238,10 @@ fn ModelBooth.expect_shown(self, reply: Reply, path: Str, number: Int) {
 
 fn ModelBooth.expect_report(self, report: Reply, nearby: [BallotBox]) {
   own = @boxes()
-  is_confirmed = @history.last() is some(latest) and latest.confirmed_by is not none
   (settled, disputed) = (@recounted(agrees: true), @recounted(agrees: false))
   expect report.json_at("settled") == json.encode(settled)
   expect report.json_at("disputed") == json.encode(disputed)
-  is_closed = @history.last() is some(latest) and latest.closed_by is not none
-  current = status.of(own.map(box => box.tally), is_confirmed, is_closed, disputed.size > 0)
-  expect report.text_at("status") == current.name
+  expect report.text_at("status") == @status()
   expect report.json_at("next_step")
     == if @next_step() is some(step) { json.quote(step) } else { "null" }
   if own.is_empty() {
@@ -339,8 +353,8 @@ test "the same holds through a long evening" {
   var rng = random.new(2027)
   _ = run_evening(List.filled_by(150, _ => {
     sheet = Sheet {
-      president: Slip.all.get(rng.below(10)),
-      senate: Slip.all.get(rng.below(6)),
+      president: Slip.all.get(rng.below(11)),
+      senate: Slip.all.get(rng.below(7)),
       is_unsorted: rng.below(3) == 0,
     }
 
@@ -370,7 +384,7 @@ test "the same holds through an evening of recounts and closures" {
   var rng = random.new(2028), actions = List<Action>()
   for _ in 0..30 {
     (place, who) = (Place.all[rng.below(2)], rng.below(2))
-    president = Slip.all.get(rng.below(5))
+    president = Slip.all.get(rng.below(6))
     sheet = Sheet { president, senate: none, is_unsorted: rng.below(5) == 0 }
     actions.push(Action { place, who: Who.all[who], step: :enter(sheet) })
 

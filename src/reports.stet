@@ -55,21 +55,30 @@ fn boxes_near(edit tx: Tx, own: Booth) -> List<BallotBox> {
 // the recounts that stand at that revision.
 fn report_of(booth: Booth, revision: Revision?, standing: Standing, nearby: [BallotBox]) -> Report {
   claim result.booth == booth and result.revision == revision
-  claim (result.status is :awaiting_totals) == boxes_in(booth, revision).is_empty()
   claim (result.status is :closed_with_gap)
     == (revision is some(shown) and not all_add_up(shown) and shown.closed is not none)
+  claim (result.status is :awaiting_totals)
+    == (result.status is not :closed_with_gap
+      and not (revision is some(shown) and has_totals(shown, standing)))
   claim (result.status is :mismatch)
-    == (revision is some(shown) and not all_add_up(shown) and shown.closed is none)
+    == (revision is some(shown)
+      and has_totals(shown, standing)
+      and not all_add_up(shown)
+      and shown.closed is none)
   claim (result.status is :disputed)
-    == (revision is some(shown) and all_add_up(shown) and has_dispute(shown, standing))
+    == (revision is some(shown)
+      and has_totals(shown, standing)
+      and all_add_up(shown)
+      and has_dispute(shown, standing))
   claim (result.status is :awaiting_sorting)
     == (revision is some(shown)
+      and has_totals(shown, standing)
       and all_add_up(shown)
       and not has_dispute(shown, standing)
       and not all_sorted(shown))
   claim (result.status is :accounted_for)
     == (revision is some(shown)
-      and shown.tallies.size > 0
+      and has_totals(shown, standing)
       and all_add_up(shown)
       and not has_dispute(shown, standing)
       and all_sorted(shown)
@@ -160,7 +169,8 @@ fn report_of(booth: Booth, revision: Revision?, standing: Standing, nearby: [Bal
   }
 
   is_disputed = not disputed.is_empty()
-  current = status.of(tallies, is_confirmed, is_closed, is_disputed)
+  has_blank = piles.has_blank(tallies, standing)
+  current = status.of(tallies, is_confirmed, is_closed, has_blank, is_disputed)
   is_sorted = tallies.all(tally => tally.is_sorted)
   step = status.next_step(is_sorted, is_disputed, has_advice: not advised.is_empty(), is_confirmed)
 
@@ -196,7 +206,8 @@ pub fn progress(booth: Booth, latest: Revision?, standing: Standing) -> (Status,
 // whatever its neighbors have entered, so a closure needn't read their totals.
 pub fn can_close(booth: Booth, latest: Revision, standing: Standing) -> Bool {
   claim result
-    == (not all_add_up(latest)
+    == (has_totals(latest, standing)
+      and not all_add_up(latest)
       and latest.closed is none
       and latest.confirmed is not none
       and all_sorted(latest)
@@ -226,6 +237,11 @@ fn boxes_in(booth: Booth, revision: Revision?) -> List<BallotBox> {
   })
 }
 
+spec fn has_totals(shown: Revision, standing: Standing) -> Bool {
+  shown.tallies.size > 0
+    and every tested in shown.tallies { not piles.is_blank(tested.tally.value, standing) }
+}
+
 spec fn all_add_up(shown: Revision) -> Bool {
   every tested in shown.tallies { adds_up(tested.tally.value.totals) }
 }
@@ -238,7 +254,8 @@ spec fn all_sorted(shown: Revision) -> Bool {
 spec fn all_counted(shown: Revision, standing: Standing) -> Bool {
   every tested in shown.tallies {
     tally = tested.tally.value
-    (any pile: Pile { tally.totals.count(pile) > 0 }) or piles.is_settled(tally, :received, standing)
+    (any pile: Pile { tally.totals.count(pile) > 0 })
+      or piles.is_settled(tally, :received, standing)
   }
 }
 

@@ -14,34 +14,32 @@ pub type Status =
 pub Status is Json
 
 // `tallies` are those of the booth's latest revision, so there are none until it has one.
-pub fn of(tallies: [Tally], is_confirmed: Bool, is_closed: Bool, has_dispute: Bool) -> Status {
-  claim (result is :awaiting_totals) == (tallies.size == 0)
-  claim (result is :closed_with_gap)
-    == (is_closed and any tally in tallies { not adds_up(tally.totals) })
-  claim (result is :mismatch)
-    == (not is_closed and any tally in tallies { not adds_up(tally.totals) })
-  claim (result is :disputed)
-    == (has_dispute and tallies.size > 0 and every tally in tallies { adds_up(tally.totals) })
+pub fn of(
+  tallies: [Tally],
+  is_confirmed: Bool,
+  is_closed: Bool,
+  has_blank: Bool,
+  has_dispute: Bool,
+) -> Status {
+  spec has_totals = tallies.size > 0 and not has_blank
+  spec has_gap = any tally in tallies { not adds_up(tally.totals) }
+  spec is_sorted = every tally in tallies { tally.is_sorted }
+  claim (result is :closed_with_gap) == (is_closed and has_gap)
+  claim (result is :awaiting_totals) == (not has_totals and not (is_closed and has_gap))
+  claim (result is :mismatch) == (has_totals and has_gap and not is_closed)
+  claim (result is :disputed) == (has_totals and not has_gap and has_dispute)
   claim (result is :awaiting_sorting)
-    == (not has_dispute
-      and (every tally in tallies { adds_up(tally.totals) })
-      and any tally in tallies { not tally.is_sorted })
+    == (has_totals and not has_gap and not has_dispute and not is_sorted)
   claim (result is :awaiting_confirmation)
-    == (not is_confirmed
-      and not has_dispute
-      and tallies.size > 0
-      and every tally in tallies { adds_up(tally.totals) and tally.is_sorted })
+    == (has_totals and not has_gap and not has_dispute and is_sorted and not is_confirmed)
   claim (result is :accounted_for)
-    == (is_confirmed
-      and not has_dispute
-      and tallies.size > 0
-      and every tally in tallies { adds_up(tally.totals) and tally.is_sorted })
+    == (has_totals and not has_gap and not has_dispute and is_sorted and is_confirmed)
 
-  if tallies.is_empty() { return :awaiting_totals }
-  if not papers.all_balance(tallies) {
-    return if is_closed { :closed_with_gap } else { :mismatch }
-  }
-
+  // A closure stands, even one from an older build that let a blank election pass.
+  is_balanced = papers.all_balance(tallies)
+  if is_closed and not is_balanced { return :closed_with_gap }
+  if tallies.is_empty() or has_blank { return :awaiting_totals }
+  if not is_balanced { return :mismatch }
   if has_dispute { return :disputed }
 
   // In an unsorted box, another election's stray paper could be standing in for a missing one.
