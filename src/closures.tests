@@ -3,7 +3,7 @@ import tasks
 import server/scenarios { anonymous }
 import server/test_db
 import ./accounts
-import ./papers { totals }
+import ./papers { Pile, totals }
 import ./scene {
   Basica, add_booth, add_observer, add_official, add_staff, admin, advised, balanced, basica,
   confirm, enter, listing, one_gone, ready_to_close, recount, sheet, with_server,
@@ -143,6 +143,40 @@ test "a new revision reopens the booth, and the old one keeps its closure" {
     seen = booth.report()
     expect seen.text_at("status") == "mismatch" and seen.text_at("next_step") == "recount"
     expect seen.json_at("settled") == listing([:handed_out])
+  })
+}
+
+test "a paper that turns up after a closure is disputed, until its box is recounted" {
+  with_server(() => {
+    booth = ready_to_close()
+    expect scene.close(booth.beto, booth.id, 1).status() == 201
+    booth.revise(2, balanced())
+    booth.expect_status("disputed")
+    expect booth.report().json_at("disputed") == listing([:found])
+    expect booth.report().json_at("settled") == listing([:handed_out])
+
+    _ = recount(booth.ana, booth.id, 2, :found, 412)
+    booth.expect_status("accounted_for")
+    expect booth.report().json_at("settled") == listing([:handed_out, :found])
+  })
+}
+
+test "an ended recount that differs from its total holds up a closure" {
+  with_server(() => {
+    booth = basica(one_gone())
+    Basica { id, ana, beto, .. } = booth
+    for pile in [Pile.found, Pile.handed_out, Pile.canceled] {
+      _ = recount(ana, id, 1, pile, one_gone().count(pile))
+    }
+
+    booth.revise(2, totals(749, 412, 337, 411))
+    expect booth.report().json_at("disputed") == listing([:canceled])
+    booth.expect_status("mismatch", "resolve")
+    expect scene.close(beto, id, 2).status() == 409
+
+    _ = recount(ana, id, 2, :canceled, 337)
+    booth.expect_status("mismatch", "close")
+    expect scene.close(beto, id, 2).status() == 201
   })
 }
 

@@ -298,3 +298,18 @@ test "a revision that was closed with a blank election stays closed, and a new o
     expect scene.close(booth.beto, 1, 2).status() == 409
   })
 }
+
+test "a total that was changed against its recount is disputed after the upgrade" {
+  paper_turned_up: List<Sql> = [
+    """
+      with added as (insert into revision values (1, 2, 2))
+      insert into tally select 1, 2, unnest(array['president', 'senate']), 750, 412, 338, 412, true
+      """,
+    "insert into confirmation values (1, 2, 3)",
+  ]
+
+  with_older_closure(paper_turned_up, booth => {
+    booth.expect_status("disputed")
+    expect booth.ana.get("/me").status() == 200 and booth.beto.get("/me").status() == 200
+  })
+}

@@ -180,6 +180,24 @@ test "a recount ends with a change to its own total, and doesn't come back with 
   })
 }
 
+test "a dispute outlasts revisions that end its recount" {
+  with_server(() => {
+    booth = basica(balanced())
+    _ = recount(booth.beto, booth.id, 1, :found, 411)
+    for (number, is_sorted) in [(2, false), (3, true)] {
+      booth.revise(number, balanced(), is_sorted)
+      booth.expect_status("disputed")
+    }
+
+    booth.revise(4, scene.one_gone())
+    booth.expect_status("mismatch", "recount")
+    expect booth.report().json_at("settled") == "[]" and booth.report().json_at("disputed") == "[]"
+
+    booth.revise(5, balanced())
+    booth.expect_status("disputed")
+  })
+}
+
 test "piles are listed in the booth's order of elections" {
   with_server(() => {
     booth = scene.post_booth(add_site(), "Básica", ["senate", "president"]).int_at("id")
