@@ -265,5 +265,24 @@ pub Migrations is db.Schema {
                   and revision >= latest.revision and received <> 0)))
         """,
     ),
+
+    // Each pile's latest recount equals its total, even if a revision has ended that recount.
+    db_rules.on_insert(
+      "closed_once_undisputed",
+      "closure",
+      """
+        not exists (
+          select 1
+          from tally shown, unnest(
+            array['received', 'handed_out', 'canceled', 'found'],
+            array[shown.received, shown.handed_out, shown.canceled, shown.found]
+          ) as own (pile, total)
+          where shown.booth_id = new.booth_id and shown.revision = new.revision
+            and own.total <> (
+              select count from recount
+              where booth_id = new.booth_id and election = shown.election and pile = own.pile
+              order by number desc limit 1))
+        """,
+    ),
   ]
 }

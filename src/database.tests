@@ -153,6 +153,19 @@ test "a closure needs sorted boxes, no dispute, and recounts that still stand" {
   })
 }
 
+test "a closure needs each pile's latest recount to equal its total, even one that has ended" {
+  pile = each(Pile.all)
+  with_server(() => {
+    booth = scene.ready_to_close()
+    _ = scene.recount(booth.ana, 1, 1, pile, scene.balanced().count(pile), "senate")
+    senate = totals(760, 420, 340, 420)
+    booth.revise(2, scene.one_gone(), senate: senate)
+    expect add_closure(2, 3).contains("closed_once_undisputed")
+    _ = scene.recount(booth.ana, 1, 2, pile, senate.count(pile), "senate")
+    expect add_closure(2, 3) == "saved"
+  })
+}
+
 test "a closure needs a recount of `received` that still stands, for an election that's all zeros" {
   with_server(() => {
     booth = scene.ready_to_close()

@@ -236,7 +236,20 @@ fn ModelBooth.expect_shown(self, reply: Reply, path: Str, number: Int) {
   }
 }
 
+// Officials are never sent home while the last count of a pile isn't the total that they signed.
+fn ModelBooth.expect_no_recount_overruled(self, report: Reply) {
+  if report.text_at("status") != "accounted_for" and report.json_at("next_step") != `"close"` {
+    return
+  }
+
+  signed = @boxes().map(box => box.tally)
+  for pile, count in Map.of(@recounts, counted => (counted.of, counted.count)) {
+    expect count == tally_of(signed, pile).totals.count(pile.pile)
+  }
+}
+
 fn ModelBooth.expect_report(self, report: Reply, nearby: [BallotBox]) {
+  @expect_no_recount_overruled(report)
   own = @boxes()
   (settled, disputed) = (@recounted(agrees: true), @recounted(agrees: false))
   expect report.json_at("settled") == json.encode(settled)
@@ -402,4 +415,23 @@ test "the same holds through an evening of recounts and closures" {
   }
 
   expect run_evening(actions) >= 2
+}
+
+// Steps that are drawn one by one seldom revise a pile that has been recounted, and then sign for
+// it. So this recounts a pile before and after each kind of sheet, and then enters a clean one.
+test "the same holds whichever revisions follow a recount" {
+  set_time_limit(120s)
+  look = Step.recount(Look { is_senate: true, pile: each(Pile.all), agrees: each(true, false) })
+  clean = Sheet { president: none, senate: none, is_unsorted: false }
+  detours =
+    Slip.all.map(slip => Sheet { ..clean, senate: slip }) + [Sheet { ..clean, is_unsorted: true }]
+  var steps: List<Step> = [:enter(clean), :confirm]
+  for detour in detours {
+    steps += [look, :enter(detour), :enter(clean), :confirm]
+    steps += [:enter(detour), look, :enter(clean), :confirm]
+  }
+
+  _ = run_evening(steps.map(step => {
+    Action { place: :ours, who: if step is :confirm { :second } else { :first }, step }
+  }))
 }
