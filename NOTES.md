@@ -24,7 +24,8 @@ None.
 12. A site's overview shows the whole site as it was at one moment, and gives each booth the status and
     next step that its own report would have given then.
 13. Reading an overview changes nothing.
-14. A booth is never `accounted_for`, and can't be closed, while an election is blank.
+14. A booth is never `accounted_for`, and can't be closed, while an election is blank or any pile's
+    latest recount differs from its total.
 
 ## Other rules
 ### Totals and explanations
@@ -59,16 +60,17 @@ None.
 - Any of a booth's officials may recount any pile, repeatedly, on its latest revision until that's
   closed.
 - A pile's latest recount stands until a revision changes that pile's total or, for `found`, that
-  box's `is_sorted`. It doesn't come back if the total does. While it stands, the pile is settled if
-  the recount equals its total, and otherwise disputed.
+  box's `is_sorted`. It doesn't come back if the total does. An ended recount that equals the total
+  leaves the pile neither settled nor disputed, and one that differs still disputes it.
 - Being disputed doesn't move a pile up the advice, or put it there. So `next_step` can be `resolve`
   for a pile that's only listed in `disputed`.
 - A booth that balances but has a disputed pile is `disputed`, and has no advice or `next_step`.
 - Any official of the booth but the one who entered its latest revision may close that, once
   `next_step` is `close`. It needn't be the one who confirmed it.
 - A new revision reopens a closed booth, and needs its own confirmation and closure, even if its
-  totals are the same. Recounts that still stand carry over.
-- A revision that an older build closed stays `closed_with_gap`, even if it couldn't be closed today.
+  totals are the same. Recounts carry over.
+- A revision that an older build closed stays `closed_with_gap`, even if it has a blank election or a
+  pile that's now listed as disputed. Rules 9 and 14 say when a closure is accepted.
 - A recount replies with itself, and a closure with its revision. Their own error codes are `election`
   (400), and `too_many_recounts`, `already_closed` and `not_ready` (409).
 

@@ -81,8 +81,9 @@ call $BETO /booths/1/revisions/2/closure '{}'
 - A booth is `awaiting_totals` until it has a revision, and while any election is blank. That's while
   its four totals are all 0 and its `received` isn't settled. So a booth that really got no papers
   recounts `received` as 0. Nothing else checks how many papers a booth should have received.
-- A pile is `settled` if its latest recount equals its total, and `disputed` if it doesn't. A revision
-  that changes the total ends that recount, so a corrected total needs another (NOTES.md).
+- A pile is `disputed` whenever its latest recount differs from its total in the latest revision. It's
+  `settled` if they're equal and that recount still stands. A revision that changes the total ends the
+  recount, so a corrected total needs another (NOTES.md).
 - `next_step` is null unless the status is `mismatch`. Then it's the first of these that applies: `sort`
   a box, `resolve` a disputed pile, `recount` an advised one, `confirm`, `close`.
 - `stock_gap` and `box_gap` are how far the two balances are off: negative if papers are missing,
@@ -104,8 +105,8 @@ that puts an explanation into words. No proof says that a request succeeds.
 - Its `status` is the right one of the seven. So a booth is `accounted_for` exactly when it has totals,
   they're confirmed, no election is blank, every box is sorted, no pile is disputed, and each election
   meets both balances by itself. A revision's `is_balanced` and gaps are true of its totals.
-- `settled` has just the piles whose standing recount equals their total, and `disputed` just those
-  whose recount differs.
+- `settled` has just the piles whose latest recount stands and equals their total, and `disputed` just
+  those whose latest recount differs, whether or not it stands.
 - Its `next_step` is the right one, whatever the neighbors entered. So it's `close` exactly when the
   booth is a mismatch (so no election is blank), its totals are confirmed, every box is sorted, no pile
   is disputed, and every pile in a balance that's off is settled. A closure has to pass the same test.
@@ -153,9 +154,9 @@ Only that file and src/access.stet, which have no handlers, can add to the serve
 - No token is stored for the admin.
 
 **Only tested:**
-- That a report loads the latest revision, its confirmation and closure, the recounts that still stand
-  and the same site's latest boxes, and writes them out unchanged. That every recount is listed, in
-  order. Generated evenings are compared with plain lists (src/model.tests).
+- That a report loads the latest revision, its confirmation and closure, each pile's latest recount
+  and whether it stands, and the same site's latest boxes, and writes them out unchanged. That every
+  recount is listed, in order. Generated evenings are compared with plain lists (src/model.tests).
 - That an overview lists just its site's booths, in order, and loads for each the revision and recounts
   that its report would. That it's all of one moment, which it has from reading one snapshot of the
   database: a test holds it up halfway, and saves changes behind it.

@@ -28,7 +28,7 @@ fn close(official: Official, edit tx: Tx, number: Int, body: http.Body) -> Saved
   if number != revisions.latest_number(edit tx, booth_id) { fail revisions.not_latest() }
   if revision.closed is not none { fail revisions.already_closed() }
   booth = booths.find(edit tx, booth_id)
-  if not reports.can_close(booth, revision, recounts.standing(edit tx, booth_id)) {
+  if not reports.can_close(booth, revision, recounts.latest(edit tx, booth_id)) {
     fail error.conflict("the booth's next step isn't to close", code: "not_ready")
   }
 

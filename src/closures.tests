@@ -134,7 +134,7 @@ test "a new revision reopens the booth, and the old one keeps its closure" {
     booth = ready_to_close()
     closed = scene.close(booth.beto, booth.id, 1)
     booth.revise(2, balanced())
-    expect booth.report().text_at("status") == "accounted_for"
+    expect booth.report().text_at("status") == "disputed"
     expect booth.report().json_at("revision.closed") == "null"
     expect admin().get("/booths/{booth.id}/revisions/1").body == closed.body
     expect scene.close(booth.beto, booth.id, 2).status() == 409
@@ -249,7 +249,7 @@ test "two closures and a revision at once close the old totals once at most, and
 
     seen = booth.report()
     expect statuses[0] == 201 and seen.json_at("revision.closed") == "null"
-    expect seen.text_at("status") == "mismatch" and seen.text_at("next_step") == "recount"
+    expect seen.text_at("status") == "mismatch" and seen.text_at("next_step") == "resolve"
     was_closed = admin().get("/booths/{id}/revisions/1").json_at("closed") != "null"
     expect statuses[1..].sorted() == if was_closed { [201, 409] } else { [409, 409] }
   })

@@ -157,16 +157,15 @@ fn ModelBooth.close(edit self, who: Who, number: Int) {
   if expected == 201 { @history[number - 1].closed_by = who }
 }
 
-// The piles whose latest recount stands, and does or doesn't agree with the total.
+// The piles whose latest recount agrees with the total and stands, or else those whose differs.
 fn ModelBooth.recounted(self, agrees: Bool) -> List<ElectionPile> {
   var found = List<ElectionPile>()
   for box in @boxes() {
     for pile in Pile.all {
       of = ElectionPile { election: box.tally.election, pile }
       latest = @recounts.last_where(counted => counted.of == of) else continue
-      if latest.stands and (latest.count == box.tally.totals.count(pile)) == agrees {
-        found.push(of)
-      }
+      is_equal = latest.count == box.tally.totals.count(pile)
+      if (agrees and is_equal and latest.stands) or (not agrees and not is_equal) { found.push(of) }
     }
   }
 
@@ -276,9 +275,17 @@ fn ModelBooth.expect_report(self, report: Reply, nearby: [BallotBox]) {
   expect report.json_at("recount_next") == "[{piles[min(1, piles.size)..].join(",")}]"
 }
 
-fn ModelBooth.expect_recounts(self, listed: Reply) {
-  expect listed.int_at("items.size") == @recounts.size
-  for i, counted in @recounts {
+fn ModelBooth.expect_recounts(self, reader: TestClient) {
+  path = "/booths/{@id}/recounts"
+  var listed = reader.get(path)
+  expect listed.int_at("items.size") == min(@recounts.size, 100)
+  for at, counted in @recounts {
+    i = at % 100
+    if i == 0 and at > 0 {
+      listed = reader.get("{path}?after={listed.text_at("next")}")
+      expect listed.int_at("items.size") == min(@recounts.size - at, 100)
+    }
+
     expect listed.int_at("items.{i}.revision") == counted.revision
     expect listed.text_at("items.{i}.election") == counted.of.election
     expect listed.text_at("items.{i}.pile") == counted.of.pile.name
@@ -348,7 +355,7 @@ fn run_evening(actions: [Action]) -> Int {
       listed = olga.get("/booths/{booth.id}/revisions")
       expect listed.int_at("items.size") == booth.history.size
       for i in 0..booth.history.size { booth.expect_shown(listed, "items.{i}", i + 1) }
-      booth.expect_recounts(olga.get("/booths/{booth.id}/recounts"))
+      booth.expect_recounts(olga)
       closed += booth.history.count(entry => entry.closed_by is not none)
     }
   })
@@ -395,7 +402,7 @@ test "the same holds when strays could be in our other box, a neighbor's or one 
 test "the same holds through an evening of recounts and closures" {
   set_time_limit(120s)
   var rng = random.new(2028), actions = List<Action>()
-  for _ in 0..30 {
+  for _ in 0..45 {
     (place, who) = (Place.all[rng.below(2)], rng.below(2))
     president = Slip.all.get(rng.below(6))
     sheet = Sheet { president, senate: none, is_unsorted: rng.below(5) == 0 }

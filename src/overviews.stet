@@ -8,7 +8,7 @@ import server/verbs { Verbs }
 import ./access { Booths, Login }
 import ./booths { Booth }
 import ./papers
-import ./piles { Standing }
+import ./piles { Recounted }
 import ./recounts
 import ./reports
 import ./revisions { Revision }
@@ -40,9 +40,9 @@ fn show_overview(_: SignedIn<Login>, edit tx: Tx, site_id: Int) -> Overview {
   listed = booths.at_site(edit tx, site_id)
   ids = listed.map(booth => booth.id.value)
   latest = revisions.latest_of_each(edit tx, ids)
-  standing = recounts.standing_at_each(edit tx, ids)
+  recounted = recounts.latest_at_each(edit tx, ids)
   summaries = listed.map(booth => {
-    summary_of(booth, latest.get(booth.id.value), standing.get(booth.id.value) else Standing())
+    summary_of(booth, latest.get(booth.id.value), recounted.get(booth.id.value) else Recounted())
   })
 
   overview_of(site, summaries)
@@ -61,9 +61,9 @@ fn overview_of(site: Site, summaries: [Summary]) -> Overview {
   }
 }
 
-fn summary_of(booth: Booth, latest: Revision?, standing: Standing) -> Summary {
+fn summary_of(booth: Booth, latest: Revision?, recounted: Recounted) -> Summary {
   claim result.id == booth.id and result.name == booth.name
-  claim (result.status, result.next_step) == reports.progress(booth, latest, standing)
+  claim (result.status, result.next_step) == reports.progress(booth, latest, recounted)
   claim if latest is none {
     result.revision is none and result.missing is none and result.extra is none
   }
@@ -78,7 +78,7 @@ fn summary_of(booth: Booth, latest: Revision?, standing: Standing) -> Summary {
   // A booth that's shown as done never has a paper missing, or one too many.
   claim if result.status is :accounted_for { result.missing == 0 and result.extra == 0 }
 
-  (current, next_step) = reports.progress(booth, latest, standing)
+  (current, next_step) = reports.progress(booth, latest, recounted)
   tallies = latest.map(shown => shown.tallies.map(tested => tested.tally.value))
   Summary {
     id: booth.id,

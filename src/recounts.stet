@@ -10,7 +10,7 @@ import server/verbs { Verbs }
 import ./access { Login, Official }
 import ./booths
 import ./papers { Count, Election, ElectionPile, Pile }
-import ./piles { Standing }
+import ./piles { LatestRecount, Recounted }
 import ./revisions { Signature }
 import ./sites { Paging }
 
@@ -48,39 +48,38 @@ fn list_recounts(_: SignedIn<Login>, edit tx: Tx, booth_id: Int, paging: Paging)
   Page { items: page.items.map(item => item.recount), next: page.next }
 }
 
-data PileCount is Row { booth_id: Int, election: Election, pile: Pile, count: Count }
+data PileCount is Row { booth_id: Int, election: Election, pile: Pile, count: Count, stands: Bool }
 
-pub fn standing(edit tx: Tx, booth_id: Int) -> Standing {
-  standing_at_each(edit tx, [booth_id]).get(booth_id) else Standing()
+pub fn latest(edit tx: Tx, booth_id: Int) -> Recounted {
+  latest_at_each(edit tx, [booth_id]).get(booth_id) else Recounted()
 }
 
-// Returns the standing recounts of each of these booths that has any, by the booth's id.
+// Returns each pile's latest recount at each of these booths that has any, by the booth's id.
 //
-// A pile's latest recount stands until a revision changes what was counted. Every later revision is
+// A recount stands until a revision changes what was counted. Every later revision is
 // looked at, and not just the last, since a recount doesn't come back if the total does.
-pub fn standing_at_each(edit tx: Tx, booth_ids: [Int]) -> Map<Int, Standing> {
+pub fn latest_at_each(edit tx: Tx, booth_ids: [Int]) -> Map<Int, Recounted> {
   rows = tx.all<PileCount>("""
-    select stands.* from unnest({booth_ids}::bigint[]) as wanted (id), lateral (
-      select booth_id, election, pile, count
-      from (
-          select distinct on (election, pile) * from {access.recounts()} where booth_id = wanted.id
-          order by election, pile, number desc) latest
-        join {access.tallies()} counted using (booth_id, revision, election)
-      where not exists (
+    select booth_id, election, pile, count, not exists (
         select 1 from {access.tallies()} later
-        where later.booth_id = wanted.id and later.election = latest.election
+        where later.booth_id = latest.booth_id and later.election = latest.election
           and later.revision > latest.revision
           and case latest.pile
             when 'received' then later.received <> counted.received
             when 'handed_out' then later.handed_out <> counted.handed_out
             when 'canceled' then later.canceled <> counted.canceled
             when 'found' then later.found <> counted.found or later.is_sorted <> counted.is_sorted
-          end)) stands
+          end) as stands
+    from unnest({booth_ids}::bigint[]) as wanted (id), lateral (
+        select distinct on (election, pile) * from {access.recounts()} where booth_id = wanted.id
+        order by election, pile, number desc) latest
+      join {access.tallies()} counted using (booth_id, revision, election)
     """)
 
-  var by_booth = Map<Int, Standing>()
-  for PileCount { booth_id, election, pile, count } in rows {
-    by_booth.get_or_insert(booth_id, Standing()).put(ElectionPile { election, pile }, count)
+  var by_booth = Map<Int, Recounted>()
+  for PileCount { booth_id, election, pile, count, stands } in rows {
+    by_booth.get_or_insert(booth_id, Recounted())
+      .put(ElectionPile { election, pile }, LatestRecount { count, stands })
   }
 
   by_booth

@@ -9,7 +9,7 @@ import ./advice
 import ./booths { Booth }
 import ./explanations { BallotBox, Explanation }
 import ./papers { ElectionPile, Pile, Tally, adds_up }
-import ./piles { Standing }
+import ./piles { Recounted }
 import ./recounts
 import ./revisions { Revision }
 import ./status { NextStep, Status }
@@ -37,7 +37,7 @@ Report is Json { writes_null = true }
 fn show_report(_: SignedIn<Login>, edit tx: Tx, booth_id: Int) -> Report {
   booth = booths.find(edit tx, booth_id)
   latest = revisions.find(edit tx, booth_id, revisions.latest_number(edit tx, booth_id))
-  report_of(booth, latest, recounts.standing(edit tx, booth_id), boxes_near(edit tx, booth))
+  report_of(booth, latest, recounts.latest(edit tx, booth_id), boxes_near(edit tx, booth))
 }
 
 // Returns the boxes in the latest revision, confirmed or not, of each other booth at the site.
@@ -52,57 +52,63 @@ fn boxes_near(edit tx: Tx, own: Booth) -> List<BallotBox> {
 }
 
 // All that a report says of the booth is worked out from the one revision that it shows, and
-// the recounts that stand at that revision.
-fn report_of(booth: Booth, revision: Revision?, standing: Standing, nearby: [BallotBox]) -> Report {
+// each pile's latest recount.
+fn report_of(
+  booth: Booth,
+  revision: Revision?,
+  recounted: Recounted,
+  nearby: [BallotBox],
+) -> Report {
   claim result.booth == booth and result.revision == revision
   claim (result.status is :closed_with_gap)
     == (revision is some(shown) and not all_add_up(shown) and shown.closed is not none)
   claim (result.status is :awaiting_totals)
     == (result.status is not :closed_with_gap
-      and not (revision is some(shown) and has_totals(shown, standing)))
+      and not (revision is some(shown) and has_totals(shown, recounted)))
   claim (result.status is :mismatch)
     == (revision is some(shown)
-      and has_totals(shown, standing)
+      and has_totals(shown, recounted)
       and not all_add_up(shown)
       and shown.closed is none)
   claim (result.status is :disputed)
     == (revision is some(shown)
-      and has_totals(shown, standing)
+      and has_totals(shown, recounted)
       and all_add_up(shown)
-      and has_dispute(shown, standing))
+      and has_dispute(shown, recounted))
   claim (result.status is :awaiting_sorting)
     == (revision is some(shown)
-      and has_totals(shown, standing)
+      and has_totals(shown, recounted)
       and all_add_up(shown)
-      and not has_dispute(shown, standing)
+      and not has_dispute(shown, recounted)
       and not all_sorted(shown))
   claim (result.status is :accounted_for)
     == (revision is some(shown)
-      and has_totals(shown, standing)
+      and has_totals(shown, recounted)
       and all_add_up(shown)
-      and not has_dispute(shown, standing)
+      and not has_dispute(shown, recounted)
       and all_sorted(shown)
       and shown.confirmed is not none)
 
-  // Officials are never sent home while there's an election that nobody has counted.
+  // Officials are never sent home while there's an election that nobody has counted, or a
+  // total that its pile's last count contradicts.
   claim if result.status is :accounted_for or result.next_step is some(:close) {
-    revision is some(shown) and all_counted(shown, standing)
+    revision is some(shown) and all_counted(shown, recounted) and agrees_with(shown, recounted)
   }
 
   claim (result.next_step is not none) == (result.status is :mismatch)
   claim if result.next_step is some(step) and revision is some(shown) {
-    step == step_for(shown, standing)
+    step == step_for(shown, recounted)
   }
 
   claim every each: ElectionPile {
     result.settled.has(each) == any box in boxes_in(booth, revision) {
-      box.tally.election == each.election and piles.is_settled(box.tally, each.pile, standing)
+      box.tally.election == each.election and piles.is_settled(box.tally, each.pile, recounted)
     }
   }
 
   claim every each: ElectionPile {
     result.disputed.has(each) == any box in boxes_in(booth, revision) {
-      box.tally.election == each.election and piles.is_disputed(box.tally, each.pile, standing)
+      box.tally.election == each.election and piles.is_disputed(box.tally, each.pile, recounted)
     }
   }
 
@@ -144,7 +150,7 @@ fn report_of(booth: Booth, revision: Revision?, standing: Standing, nearby: [Bal
 
   own = boxes_in(booth, revision)
   tallies = own.map(box => box.tally)
-  (settled, disputed) = (piles.settled(tallies, standing), piles.disputed(tallies, standing))
+  (settled, disputed) = (piles.settled(tallies, recounted), piles.disputed(tallies, recounted))
   is_confirmed = revision is some(latest) and latest.confirmed is not none
   is_closed = revision is some(latest) and latest.closed is not none
   found = explanations.remaining(explanations.explain(own, nearby), settled)
@@ -165,11 +171,11 @@ fn report_of(booth: Booth, revision: Revision?, standing: Standing, nearby: [Bal
   }
 
   proof if revision is some(shown) {
-    lists_agree(shown, own, tallies, standing, settled, disputed)
+    lists_agree(shown, own, tallies, recounted, settled, disputed)
   }
 
   is_disputed = not disputed.is_empty()
-  has_blank = piles.has_blank(tallies, standing)
+  has_blank = piles.has_blank(tallies, recounted)
   current = status.of(tallies, is_confirmed, is_closed, has_blank, is_disputed)
   is_sorted = tallies.all(tally => tally.is_sorted)
   step = status.next_step(is_sorted, is_disputed, has_advice: not advised.is_empty(), is_confirmed)
@@ -191,30 +197,30 @@ fn report_of(booth: Booth, revision: Revision?, standing: Standing, nearby: [Bal
 }
 
 // The status and next step of the booth's report, which don't depend on its neighbors.
-pub fn progress(booth: Booth, latest: Revision?, standing: Standing) -> (Status, NextStep?) {
+pub fn progress(booth: Booth, latest: Revision?, recounted: Recounted) -> (Status, NextStep?) {
   claim every nearby: List<BallotBox> {
-    if report_of(booth, latest, standing, nearby) returns shown {
+    if report_of(booth, latest, recounted, nearby) returns shown {
       result.0 == shown.status and result.1 == shown.next_step
     }
   }
 
-  report = report_of(booth, latest, standing, nearby: [])
+  report = report_of(booth, latest, recounted, nearby: [])
   (report.status, report.next_step)
 }
 
 // Whether the next step of a booth whose latest revision this is would be `close`. That's the same
 // whatever its neighbors have entered, so a closure needn't read their totals.
-pub fn can_close(booth: Booth, latest: Revision, standing: Standing) -> Bool {
+pub fn can_close(booth: Booth, latest: Revision, recounted: Recounted) -> Bool {
   claim result
-    == (has_totals(latest, standing)
+    == (has_totals(latest, recounted)
       and not all_add_up(latest)
       and latest.closed is none
       and latest.confirmed is not none
       and all_sorted(latest)
-      and not has_dispute(latest, standing)
-      and is_gap_settled(latest, standing))
+      and not has_dispute(latest, recounted)
+      and is_gap_settled(latest, recounted))
 
-  report_of(booth, latest, standing, nearby: []).next_step is some(:close)
+  report_of(booth, latest, recounted, nearby: []).next_step is some(:close)
 }
 
 fn boxes_in(booth: Booth, revision: Revision?) -> List<BallotBox> {
@@ -237,9 +243,9 @@ fn boxes_in(booth: Booth, revision: Revision?) -> List<BallotBox> {
   })
 }
 
-spec fn has_totals(shown: Revision, standing: Standing) -> Bool {
+spec fn has_totals(shown: Revision, recounted: Recounted) -> Bool {
   shown.tallies.size > 0
-    and every tested in shown.tallies { not piles.is_blank(tested.tally.value, standing) }
+    and every tested in shown.tallies { not piles.is_blank(tested.tally.value, recounted) }
 }
 
 spec fn all_add_up(shown: Revision) -> Bool {
@@ -251,26 +257,35 @@ spec fn all_sorted(shown: Revision) -> Bool {
 }
 
 // Each election has papers to show, or an official has checked that it got none.
-spec fn all_counted(shown: Revision, standing: Standing) -> Bool {
+spec fn all_counted(shown: Revision, recounted: Recounted) -> Bool {
   every tested in shown.tallies {
     tally = tested.tally.value
     (any pile: Pile { tally.totals.count(pile) > 0 })
-      or piles.is_settled(tally, :received, standing)
+      or piles.is_settled(tally, :received, recounted)
   }
 }
 
-spec fn has_dispute(shown: Revision, standing: Standing) -> Bool {
+spec fn agrees_with(shown: Revision, recounted: Recounted) -> Bool {
+  every tested in shown.tallies {
+    tally = tested.tally.value
+    every of, latest in recounted {
+      if of.election == tally.election { latest.count == tally.totals.count(of.pile) }
+    }
+  }
+}
+
+spec fn has_dispute(shown: Revision, recounted: Recounted) -> Bool {
   any tested in shown.tallies {
-    any pile: Pile { piles.is_disputed(tested.tally.value, pile, standing) }
+    any pile: Pile { piles.is_disputed(tested.tally.value, pile, recounted) }
   }
 }
 
 // Every pile in a balance that's off is settled.
-spec fn is_gap_settled(shown: Revision, standing: Standing) -> Bool {
+spec fn is_gap_settled(shown: Revision, recounted: Recounted) -> Bool {
   every tested in shown.tallies {
     every pile: Pile {
       if advice.is_in_doubt(tested.tally.value.totals, pile) {
-        piles.is_settled(tested.tally.value, pile, standing)
+        piles.is_settled(tested.tally.value, pile, recounted)
       }
     }
   }
@@ -281,7 +296,7 @@ proof fn lists_agree(
   shown: Revision,
   own: [BallotBox],
   tallies: [Tally],
-  standing: Standing,
+  recounted: Recounted,
   settled: [ElectionPile],
   disputed: [ElectionPile],
 ) {
@@ -292,27 +307,27 @@ proof fn lists_agree(
 
   require every each: ElectionPile {
     settled.has(each) == any tally in tallies {
-      tally.election == each.election and piles.is_settled(tally, each.pile, standing)
+      tally.election == each.election and piles.is_settled(tally, each.pile, recounted)
     }
   }
 
   require every each: ElectionPile {
     disputed.has(each) == any tally in tallies {
-      tally.election == each.election and piles.is_disputed(tally, each.pile, standing)
+      tally.election == each.election and piles.is_disputed(tally, each.pile, recounted)
     }
   }
 
-  claim disputed.is_empty() == not has_dispute(shown, standing)
+  claim disputed.is_empty() == not has_dispute(shown, recounted)
   claim if disputed.is_empty() {
-    advice.has_doubt(own, settled) == not is_gap_settled(shown, standing)
+    advice.has_doubt(own, settled) == not is_gap_settled(shown, recounted)
   }
 }
 
 // This is said without the advice, so it also shows that no neighbor has a say in the next step.
-spec fn step_for(shown: Revision, standing: Standing) -> NextStep {
+spec fn step_for(shown: Revision, recounted: Recounted) -> NextStep {
   if not all_sorted(shown) { return :sort }
-  if has_dispute(shown, standing) { return :resolve }
-  if not is_gap_settled(shown, standing) { return :recount }
+  if has_dispute(shown, recounted) { return :resolve }
+  if not is_gap_settled(shown, recounted) { return :recount }
   if shown.confirmed is none { :confirm } else { :close }
 }
 

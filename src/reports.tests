@@ -160,22 +160,23 @@ test "a recount that would close the gap changes no total, and the booth is stil
   })
 }
 
-test "a recount ends with a change to its own total, and doesn't come back with it" {
-  (changed, agrees) = (each(Pile.all), each(true, false))
+test "a change to its own total ends a recount, which can then dispute its pile but not settle it" {
+  (changed, extra) = (each(Pile.all), each(0, 1))
   with_server(() => {
     booth = basica(balanced())
-    extra = if agrees { 0 } else { 1 }
     for pile in Pile.all.reversed() {
       _ = recount(booth.beto, booth.id, 1, pile, balanced().count(pile) + extra)
     }
 
-    (list, other) = if agrees { ("settled", "disputed") } else { ("disputed", "settled") }
-    expect booth.report().json_at(list) == listing([:received, :handed_out, :canceled, :found])
-    for i, president in [balanced().replacing(changed, balanced().count(changed) + 1), balanced()] {
-      booth.revise(i + 2, president)
+    expect booth.report().json_at(if extra == 0 { "settled" } else { "disputed" })
+      == listing([:received, :handed_out, :canceled, :found])
+    for (number, added) in [(2, 1), (3, 0)] {
+      booth.revise(number, balanced().replacing(changed, balanced().count(changed) + added))
       seen = booth.report()
-      expect seen.json_at(list) == listing(Pile.all.filter(pile => pile != changed))
-      expect seen.json_at(other) == "[]"
+      expect seen.json_at("settled")
+        == listing(Pile.all.filter(pile => pile != changed and extra == 0))
+      expect seen.json_at("disputed")
+        == listing(Pile.all.filter(pile => extra != if pile == changed { added } else { 0 }))
     }
   })
 }

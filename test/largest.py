@@ -120,7 +120,7 @@ def check_all_close(booths):
 
 def check_most_recounts(path, tokens):
     """Both officials recount at once, and the first makes all the recounts that they may."""
-    recounts = recounts_of(call(ADMIN, f"{path}/revisions/1"), PILES)
+    recounts = recounts_of(sheet(0, [0] * 20), PILES)  # They bear out the totals that balance.
 
     def send(token, how_many):
         for i in range(how_many):
