@@ -1,0 +1,127 @@
+#!/usr/bin/env python3
+"""Backs up the built server's database, and restores it."""
+import json
+import os
+import secrets
+import subprocess
+import time
+import urllib.error
+import urllib.request
+from contextlib import contextmanager
+
+ADMIN = secrets.token_hex(16)
+BACK_UP = 'pg_dump --format=custom --file=ballots.dump "$DATABASE_URL"'
+RESTORE = 'pg_restore --no-owner --no-privileges --dbname="$DATABASE_URL" ballots.dump'
+
+
+def call(token, path, body=None, status=None):
+    """Sends a GET, or a POST if there's a body, and returns the JSON of the expected reply."""
+    request = urllib.request.Request(
+        os.environ["URL"] + path,
+        data=None if body is None else json.dumps(body).encode(),
+        headers={"authorization": f"Bearer {token}", "content-type": "application/json"},
+    )
+    try:
+        reply = urllib.request.urlopen(request, timeout=60)
+    except urllib.error.HTTPError as refusal:
+        reply = refusal
+    text = reply.read()
+    assert reply.status == (status or (200 if body is None else 201)), (path, reply.status, text)
+    return json.loads(text)
+
+
+@contextmanager
+def running_server():
+    with open("server.log", "a") as log:
+        settings = {**os.environ, "ADMIN_TOKEN": ADMIN}
+        server = subprocess.Popen([os.environ["PROGRAM"]], env=settings, stderr=log)
+    try:
+        for _ in range(600):
+            assert server.poll() is None, "the server stopped"
+            try:
+                urllib.request.urlopen(os.environ["URL"] + "/healthz", timeout=5)
+                break
+            except OSError:
+                time.sleep(0.1)
+        yield
+    finally:
+        server.terminate()
+        server.wait()
+
+
+def run(commands):
+    subprocess.run(["sh", "-c", commands], check=True, stdout=subprocess.DEVNULL)
+
+
+def empty_the_database():
+    """This stands in for creating a new one, which a test's role may not do."""
+    run('psql -X -q -c "drop owned by current_user" "$DATABASE_URL" 2> drop.log')
+
+
+def new_token(account):
+    return call(ADMIN, f"/accounts/{account}/token", {})["token"]
+
+
+def add_account(name, role, **more):
+    """Returns its id and its token."""
+    account = call(ADMIN, "/accounts", {"name": name, "role": role, **more})["id"]
+    return account, new_token(account)
+
+
+def hold_an_evening(ana, beto):
+    """The booth is closed with a paper gone, which then turns up."""
+
+    def revise(number, found):
+        totals = {"received": 750, "handed_out": 412, "canceled": 338}
+        tallies = [
+            {"election": election, "totals": {**totals, "found": count}, "is_sorted": True}
+            for election, count in [("president", found), ("senate", 412)]
+        ]
+        call(ana, "/booths/1/revisions", {"replaces": number - 1, "tallies": tallies})
+        call(beto, f"/booths/1/revisions/{number}/confirmation", {})
+
+    def recount(number, pile, count):
+        body = {"election": "president", "pile": pile, "count": count}
+        call(ana, f"/booths/1/revisions/{number}/recounts", body)
+
+    revise(1, 411)
+    recount(1, "found", 411)
+    recount(1, "handed_out", 412)
+    call(beto, "/booths/1/revisions/1/closure", {})
+    revise(2, 412)
+    recount(2, "found", 412)
+
+
+def read_everything():
+    paths = ["/accounts", "/sites", "/booths", "/sites/1/overview"]
+    paths += [f"/booths/1/{each}" for each in ["report", "revisions", "recounts"]]
+    return [call(ADMIN, path) for path in paths]
+
+
+def main():
+    with running_server():
+        call(ADMIN, "/sites", {"name": "Escuela Juárez"})
+        call(ADMIN, "/booths", {"site_id": 1, "name": "Básica", "elections": ["president", "senate"]})
+        ana_id, ana = add_account("Ana", "official", booth_id=1)
+        _, beto = add_account("Beto", "official", booth_id=1)
+        saul_id, saul = add_account("Saúl", "staff")
+        hold_an_evening(ana, beto)
+        at_backup = read_everything()
+        run(BACK_UP)
+        earlier = [saul, new_token(saul_id), ana]
+        call(saul, "/me", status=401)
+
+    empty_the_database()
+    run(RESTORE)
+    with running_server():
+        for token in earlier:
+            call(token, "/me", status=401)
+        assert read_everything() == at_backup
+        ana = new_token(ana_id)
+        assert call(ana, "/me")["name"] == "Ana"
+
+    with running_server():
+        assert call(ana, "/me")["name"] == "Ana"
+
+
+main()
