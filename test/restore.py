@@ -12,21 +12,27 @@ from contextlib import contextmanager
 ADMIN = secrets.token_hex(16)
 BACK_UP = 'pg_dump --format=custom --file=ballots.dump "$DATABASE_URL"'
 RESTORE = 'pg_restore --no-owner --no-privileges --dbname="$DATABASE_URL" ballots.dump'
+issued = []
 
 
-def call(token, path, body=None, status=None):
-    """Sends a GET, or a POST if there's a body, and returns the JSON of the expected reply."""
+def send(token, path, body=None):
+    """Sends a GET, or a POST if there's a body."""
     request = urllib.request.Request(
         os.environ["URL"] + path,
         data=None if body is None else json.dumps(body).encode(),
         headers={"authorization": f"Bearer {token}", "content-type": "application/json"},
     )
     try:
-        reply = urllib.request.urlopen(request, timeout=60)
+        return urllib.request.urlopen(request, timeout=60)
     except urllib.error.HTTPError as refusal:
-        reply = refusal
+        return refusal
+
+
+def call(token, path, body=None):
+    """Returns the JSON of a request that has to succeed."""
+    reply = send(token, path, body)
     text = reply.read()
-    assert reply.status == (status or (200 if body is None else 201)), (path, reply.status, text)
+    assert reply.status == (200 if body is None else 201), (path, reply.status, text)
     return json.loads(text)
 
 
@@ -59,7 +65,13 @@ def empty_the_database():
 
 
 def new_token(account):
-    return call(ADMIN, f"/accounts/{account}/token", {})["token"]
+    issued.append(call(ADMIN, f"/accounts/{account}/token", {})["token"])
+    return issued[-1]
+
+
+def working_tokens():
+    """Those of all that were ever issued which don't get 401."""
+    return [token for token in issued if send(token, "/me").status != 401]
 
 
 def add_account(name, role, **more):
@@ -98,30 +110,44 @@ def read_everything():
     return [call(ADMIN, path) for path in paths]
 
 
+def add_each_role(name):
+    """Returns the new accounts' ids."""
+    roles = [("observer", {}), ("official", {"booth_id": 1}), ("staff", {})]
+    return [add_account(name, role, **more)[0] for role, more in roles]
+
+
 def main():
     with running_server():
         call(ADMIN, "/sites", {"name": "Escuela Juárez"})
         call(ADMIN, "/booths", {"site_id": 1, "name": "Básica", "elections": ["president", "senate"]})
         ana_id, ana = add_account("Ana", "official", booth_id=1)
         _, beto = add_account("Beto", "official", booth_id=1)
-        saul_id, saul = add_account("Saúl", "staff")
         hold_an_evening(ana, beto)
+        add_each_role("Kept")
+        shut_out = add_each_role("Shut out")
         at_backup = read_everything()
         run(BACK_UP)
-        earlier = [saul, new_token(saul_id), ana]
-        call(saul, "/me", status=401)
+        assert working_tokens() == issued
+
+        for account in shut_out:
+            new_token(account)
+        add_each_role("Added later")
 
     empty_the_database()
     run(RESTORE)
     with running_server():
-        for token in earlier:
-            call(token, "/me", status=401)
+        working = working_tokens()
+        assert not working, f"{len(working)} of {len(issued)} earlier tokens work"
         assert read_everything() == at_backup
-        ana = new_token(ana_id)
-        assert call(ana, "/me")["name"] == "Ana"
+
+        # These accounts get the ids of those that were added later, and not their tokens.
+        earlier = len(issued)
+        add_each_role("Added again")
+        assert call(new_token(ana_id), "/me")["name"] == "Ana"
+        assert working_tokens() == issued[earlier:]
 
     with running_server():
-        assert call(ana, "/me")["name"] == "Ana"
+        assert working_tokens() == issued[earlier:]
 
 
 main()
