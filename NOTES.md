@@ -26,6 +26,7 @@ None.
 13. Reading an overview changes nothing.
 14. A booth is never `accounted_for`, and can't be closed, while an election is blank or any pile's
     latest recount differs from its total.
+15. After a restore by README.md's steps, no earlier token works but `ADMIN_TOKEN`.
 
 ## Other rules
 ### Totals and explanations

@@ -57,6 +57,37 @@ call $BETO /booths/1/revisions/2/confirmation '{}'
 call $BETO /booths/1/revisions/2/closure '{}'
 ```
 
+## Backing up and restoring
+
+Back up at any time. The servers can keep running:
+
+```sh
+pg_dump --format=custom --file=ballots.dump "$DATABASE_URL"
+```
+
+A backup has the tokens of its day, including any that have been replaced since. So restore it by
+these steps, whichever build it's from:
+
+1. Stop every server.
+2. Create a new, empty database that the service's role owns, as with `createdb --owner=ROLE NAME`.
+   Set `DATABASE_URL` to it, both here and for the servers.
+3. Load the backup and end its tokens. That's one transaction, so if it fails, nothing is restored.
+
+   ```sh
+   pg_restore --no-owner --no-privileges --file=ballots.sql ballots.dump &&
+     psql --no-psqlrc --single-transaction --set=ON_ERROR_STOP=1 --file=ballots.sql \
+       --command='reset search_path' --command='update account set token_hash = null' "$DATABASE_URL" &&
+     rm ballots.sql
+   ```
+4. Start the servers. Every token but `ADMIN_TOKEN` now gets 401, and all else reads as it did at the
+   backup.
+5. As the admin, issue new tokens by `POST /accounts/:id/token`. `GET /accounts` doesn't say who had
+   been shut out, so issue one only to those who should still have it.
+
+**A restore without these steps brings old tokens back,** since the service can't tell it from a
+restart. After any other kind, such as from a snapshot, run that `update` before a server starts.
+A restart or an upgrade ends no token.
+
 ## Routes
 
 | Route | Who | What for |
@@ -167,6 +198,8 @@ Only that file and src/access.stet, which have no handlers, can add to the serve
   such as that the box with too many papers, or the widest gap, comes first. The order of `settled` and
   `disputed`.
 - Who may call what, and that a replaced token stops working, even for a request that's still arriving.
+- That a restore ends every earlier token and changes nothing else. test/restore.py runs the commands
+  above, as they're written, on a backup from this build.
 - That a revision with anything but totals in it is refused, as is a recount with anything but a pile
   and its count, and a confirmation or a closure with anything at all.
 - That no voter or choice is recorded (src/privacy.tests). A test lists every column of the service's

@@ -1,17 +1,20 @@
 #!/usr/bin/env python3
-"""Backs up the built server's database, and restores it."""
+"""Backs up the built server's database, and restores it, by the commands in README.md."""
 import json
 import os
+import re
 import secrets
 import subprocess
 import time
 import urllib.error
 import urllib.request
 from contextlib import contextmanager
+from pathlib import Path
 
 ADMIN = secrets.token_hex(16)
-BACK_UP = 'pg_dump --format=custom --file=ballots.dump "$DATABASE_URL"'
-RESTORE = 'pg_restore --no-owner --no-privileges --dbname="$DATABASE_URL" ballots.dump'
+README = (Path(__file__).parent.parent / "README.md").read_text(encoding="utf-8")
+STEPS = README.split("## Backing up and restoring")[1].split("\n## ")[0]
+BACK_UP, RESTORE = re.findall(r"```sh\n(.*?)```", STEPS, re.DOTALL)
 issued = []
 
 
