@@ -18,6 +18,22 @@ test "with no explanation, the gaps point to a pile" {
   expect first_pile(totals(750, 412, 330, 413)) == "senate found"
 }
 
+test "if more papers were handed out than received, `received` goes ahead of `canceled`" {
+  entered = each(
+    totals(75, 412, 338, 412),
+    totals(411, 412, 338, 412),
+    totals(0, 412, 338, 412),
+    totals(700, 745, 5, 745),
+  )
+  expect advice([sorted("senate", entered)])
+    == ["senate received", "senate canceled", "senate handed_out"]
+}
+
+test "`canceled` goes first if a count of it could close the gap, even a count of 0" {
+  expect advice([sorted("senate", totals(each(412, 749), 412, 338, 412))])
+    == ["senate canceled", "senate received", "senate handed_out"]
+}
+
 test "an explanation's pile goes ahead of the usual one" {
   expect advice([sorted("senate", totals(705, 412, 338, 412))])
     == ["senate received", "senate canceled", "senate handed_out"]

@@ -211,6 +211,15 @@ test "piles are listed in the booth's order of elections" {
   })
 }
 
+test "`received` is advised first where only it could close the gap, until it's settled" {
+  with_server(() => {
+    booth = basica(totals(75, 412, 338, 412))
+    expect advised(booth.report()) == listing([:received, :canceled, :handed_out])
+    _ = recount(booth.ana, booth.id, 1, :received, 75)
+    expect advised(booth.report()) == listing([:canceled, :handed_out])
+  })
+}
+
 test "a recount rules out swapped digits, until another disputes it" {
   with_server(() => {
     booth = basica(totals(750, 412, 338, 421))
