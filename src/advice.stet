@@ -43,12 +43,19 @@ pub spec fn has_doubt(own: [BallotBox], settled: [ElectionPile]) -> Bool {
   }
 }
 
-// If one miscount could be all that's wrong, it's in this pile. But the totals can't tell a slip in
-// `received` from one in `canceled`, which is likelier, as it's counted late at night.
+// If one miscount could be all that's wrong, it's in this pile. Where it could be in `received` or
+// in `canceled`, that's `canceled`, which is likelier, as it's counted late at night.
 spec fn is_likeliest(totals: Totals, first: Pile) -> Bool {
-  every pile: Pile, count: papers.Count {
-    if pile is not :received and adds_up(totals.replacing(pile, count)) { pile == first }
+  every pile: Pile {
+    if could_close_gap(totals, pile) {
+      pile == first or (pile is :received and first is :canceled and could_close_gap(totals, first))
+    }
   }
+}
+
+// Some count of this pile would meet both balances.
+spec fn could_close_gap(totals: Totals, pile: Pile) -> Bool {
+  any count: papers.Count { adds_up(totals.replacing(pile, count)) }
 }
 
 // No explanation that's offered leaves the booth with nothing to recount.
