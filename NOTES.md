@@ -46,6 +46,8 @@ None.
 - Recount advice follows the explanations, and then goes from the widest gap down, leaving out settled
   piles. For a wrong box, the box with too many papers is first. Recounting `received` means checking
   the delivery record and stubs, and `handed_out` the marks on the voter list.
+- Where only an election's first balance is off, its order is `canceled`, `received`, `handed_out`. But
+  `received` is first if more papers were handed out than received.
 - A report uses its neighbors' latest totals, confirmed or not, so its explanations can change when
   they enter theirs. Its status and `next_step` never depend on a neighbor. Explanations aren't kept
   with revisions.

@@ -156,8 +156,7 @@ that puts an explanation into words. No proof says that a request succeeds.
   explanation's piles, as long as none of those is settled.
 - With no explanation and nothing settled, if one miscount could be all that's wrong with the election
   that's advised first, `recount_first` is that pile. Where it could be `received` or `canceled`, it's
-  `canceled`. This is proved except where only `received` could be the miscount, as when more papers
-  were handed out than received. There the service wrongly puts `canceled` first (REVIEWS.md).
+  `canceled`.
 
 **Proved** of every overview:
 - A booth's `status` and `next_step` are those that a report gives for the same revision and recounts,

@@ -246,8 +246,17 @@ fn suspects(totals: Totals) -> List<Pile> {
     if not adds_up(totals) and adds_up(totals.replacing(pile, count)) { result.has(pile) }
   }
 
+  // This is the count of `canceled` that would close a gap in the first balance alone.
+  prove if totals.box_gap() == 0
+      and papers.Count.of(totals.received - totals.handed_out) is some(left) {
+    adds_up(totals.replacing(:canceled, left))
+  }
+
   match (totals.stock_gap(), totals.box_gap()) {
     (0, 0) => []
+
+    // No count of `canceled` could close this gap, as it would have to be negative.
+    (_, 0) if totals.handed_out > totals.received => [:received, :canceled, :handed_out]
     (_, 0) => [:canceled, :received, :handed_out]
     (0, _) => [:found, :handed_out]
 
