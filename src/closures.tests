@@ -5,7 +5,7 @@ import server/test_db
 import ./accounts
 import ./papers { Pile, totals }
 import ./scene {
-  Basica, add_booth, add_observer, add_official, add_staff, admin, advised, balanced, basica,
+  StaffedBooth, add_booth, add_observer, add_official, add_staff, admin, advised, balanced, basica,
   confirm, enter, listing, one_gone, ready_to_close, recount, sheet, with_server,
 }
 
@@ -15,7 +15,7 @@ with Keys, KeyChecks = scene.fake_keys()
 test "a booth whose paper is gone recounts both piles, and closes with the gap" {
   with_server(() => {
     booth = basica(one_gone())
-    Basica { id, ana, beto, .. } = booth
+    StaffedBooth { id, ana, beto, .. } = booth
     expect booth.report().text_at("next_step") == "recount"
     early = scene.close(beto, id, 1)
     expect early.status() == 409 and early.text_at("code") == "not_ready"
@@ -51,7 +51,7 @@ test "a booth whose paper is gone recounts both piles, and closes with the gap" 
 test "a total that's corrected after a recount needs another, and a confirmation" {
   with_server(() => {
     booth = basica(totals(750, 412, 338, 410))
-    Basica { id, ana, beto, .. } = booth
+    StaffedBooth { id, ana, beto, .. } = booth
     _ = recount(ana, id, 1, :handed_out, 412)
     _ = recount(ana, id, 1, :found, 411)
     seen = booth.report()
@@ -113,7 +113,7 @@ test "an unsorted box can't be closed, and sorting it ends the recount of its pa
 test "a booth with a blank election is advised on its gap, but can't be closed" {
   with_server(() => {
     booth = basica(one_gone(), senate: scene.zeros())
-    Basica { id, ana, beto, .. } = booth
+    StaffedBooth { id, ana, beto, .. } = booth
     booth.expect_status("awaiting_totals")
     expect advised(booth.report()) == listing([:found, :handed_out])
     expect booth.overview().int_at("booths.0.missing") == 1
@@ -164,7 +164,7 @@ test "a paper that turns up after a closure is disputed, until its box is recoun
 test "an ended recount that differs from its total holds up a closure" {
   with_server(() => {
     booth = basica(one_gone())
-    Basica { id, ana, beto, .. } = booth
+    StaffedBooth { id, ana, beto, .. } = booth
     for pile in [Pile.found, Pile.handed_out, Pile.canceled] {
       _ = recount(ana, id, 1, pile, one_gone().count(pile))
     }
@@ -195,7 +195,7 @@ test "the same totals entered again keep their recounts, and need their own sign
 test "a closure is by one of the booth's officials, of its latest revision, and has no body" {
   with_server(() => {
     booth = ready_to_close()
-    Basica { id, beto, .. } = booth
+    StaffedBooth { id, beto, .. } = booth
     booth.revise(2, one_gone())
     nora = add_official("Nora", add_booth(booth.site, "Contigua"))
     for client in [nora, add_observer("Olga"), add_staff("Saúl"), admin()] {
@@ -221,7 +221,7 @@ test "a closure is by one of the booth's officials, of its latest revision, and 
 test "of a closure and a recount that disputes a pile, sent at once, just one is saved" {
   with_server(() => {
     booth = ready_to_close()
-    Basica { id, ana, beto, .. } = booth
+    StaffedBooth { id, ana, beto, .. } = booth
     statuses = simulate(only: [], () => tasks.map_index(2, i => {
       if i == 0 { return scene.close(beto, id, 1).status() }
       recount(ana, id, 1, :received, 749, "senate").status()
@@ -258,7 +258,7 @@ test "two closures and a revision at once close the old totals once at most, and
 test "a recount of the old revision can't slip in behind the closure of the new one" {
   with_server(() => {
     booth = ready_to_close()
-    Basica { id, ana, beto, .. } = booth
+    StaffedBooth { id, ana, beto, .. } = booth
     caro = add_official("Caro", id)
     statuses = simulate(only: [], () => tasks.map_index(2, i => {
       if i == 0 { return recount(caro, id, 1, :found, 410).status() }

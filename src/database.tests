@@ -6,8 +6,8 @@ import server/test_db
 import ./main
 import ./papers { Pile, totals }
 import ./scene {
-  Basica, add_booth, add_official, add_site, add_staff, admin, confirm, enter, sheet, with_server,
-  with_token,
+  StaffedBooth, add_booth, add_official, add_site, add_staff, admin, confirm, enter, sheet,
+  with_server, with_token,
 }
 
 with scenarios
@@ -272,7 +272,7 @@ test "a mismatch from before there were recounts can be recounted and closed" {
 
 // Upgrades a database whose build had no rule about blank elections or ended recounts. Beto had
 // closed revision 1, with a paper gone and senate at zeros, and then `later_rows` were added.
-fn with_older_closure(later_rows: List<Sql>, scene: fn(Basica)) {
+fn with_older_closure(later_rows: List<Sql>, scene: fn(StaffedBooth)) {
   older_rows: List<Sql> = [
     "insert into site (name) values ('Escuela Juárez')",
     "insert into booth (site_id, name, elections) values (1, 'Básica', array['president', 'senate'])",
@@ -294,7 +294,7 @@ fn with_older_closure(later_rows: List<Sql>, scene: fn(Basica)) {
   ]
 
   test_db.run(main.main, Migrations.steps[..33], inserts: older_rows + later_rows, () => {
-    scene(Basica {
+    scene(StaffedBooth {
       site: 1,
       id: 1,
       ana: with_token("Ana", "for Ana"),

@@ -1,18 +1,16 @@
 import keys { KeyChecks }
 import sql
 import tasks
-import server/scenarios { Reply, TestClient, anonymous, wait }
+import server/scenarios { Reply, anonymous, wait }
 import server/test_db
-import ./papers { Tally, sorted, totals, unsorted }
+import ./papers { sorted, totals, unsorted }
 import ./scene {
-  add_booth, add_observer, add_official, add_site, add_staff, admin, basica, confirm, enter,
+  add_booth, add_observer, add_site, add_staff, admin, balanced, basica, confirm, enter, new_basica,
   one_gone, recount, sheet, with_server,
 }
 
 with scenarios
 with Keys, KeyChecks = scene.fake_keys()
-
-fn overview(client: TestClient, site: Int) -> Reply { client.get("/sites/{site}/overview") }
 
 // A booth's `missing` and `extra`.
 fn booth_gaps(seen: Reply, at: Int) -> (Int, Int) {
@@ -21,21 +19,16 @@ fn booth_gaps(seen: Reply, at: Int) -> (Int, Int) {
 
 fn site_gaps(seen: Reply) -> (Int, Int) { (seen.int_at("missing"), seen.int_at("extra")) }
 
-// Two new officials enter and confirm the booth's first revision.
-fn sign(booth: Int, tallies: List<Tally>) {
-  expect enter(add_official("First at {booth}", booth), booth, 0, tallies).status() == 201
-  expect confirm(add_official("Second at {booth}", booth), booth, 1).status() == 201
-}
-
 test "booths are listed as they were set up, and one that has entered nothing has nulls" {
   with_server(() => {
     (site, olga) = (add_site(), add_observer("Olga"))
     start = `{"site":{"id":1,"name":"Escuela Juárez"},"missing":0,"extra":0,"booths":`
-    expect overview(olga, site).body == start + `[]}`
+    expect olga.get("/sites/{site}/overview").body == start + `[]}`
 
     _ = add_booth(site, "Contigua")
-    sign(add_booth(site, "Básica"), sheet())
-    expect overview(olga, site).body
+    booth = scene.add_staffed_booth(site, "Básica")
+    booth.revise(1, balanced())
+    expect booth.overview(olga).body
       == start
         + `[{"id":1,"name":"Contigua","revision":null,"status":"awaiting_totals",`
         + `"next_step":null,"missing":null,"extra":null},`
@@ -46,27 +39,24 @@ test "booths are listed as they were set up, and one that has entered nothing ha
 
 test "missing papers are those of the latest revision, confirmed or not" {
   with_server(() => {
-    (site, olga) = (add_site(), add_observer("Olga"))
-    booth = add_booth(site)
-    ana = add_official("Ana", booth)
-    _ = enter(ana, booth, 0, sheet(one_gone(), totals(750, 412, 338, 410)))
-    seen = overview(olga, site)
+    (booth, olga) = (new_basica(), add_observer("Olga"))
+    _ = enter(booth.ana, booth.id, 0, sheet(one_gone(), totals(750, 412, 338, 410)))
+    seen = booth.overview(olga)
     expect seen.text_at("booths.0.status") == "mismatch"
     expect seen.text_at("booths.0.next_step") == "recount" and booth_gaps(seen, 0) == (3, 0)
 
-    _ = enter(ana, booth, 1, sheet(one_gone()))
-    after = overview(olga, site)
+    _ = enter(booth.ana, booth.id, 1, sheet(one_gone()))
+    after = booth.overview(olga)
     expect after.int_at("booths.0.revision") == 2 and booth_gaps(after, 0) == (1, 0)
   })
 }
 
 test "one booth's extra paper doesn't offset another's missing one, and other sites don't count" {
   with_server(() => {
-    site = add_site()
-    sign(add_booth(site), sheet(one_gone()))
-    sign(add_booth(add_site()), sheet(totals(750, 412, 338, 407)))
-    sign(add_booth(site, "Contigua"), sheet(totals(750, 400, 350, 401)))
-    seen = overview(add_observer("Olga"), site)
+    booth = basica(one_gone())
+    _ = basica(totals(750, 412, 338, 407))  // This one is at another site.
+    booth.add_neighbor().revise(1, totals(750, 400, 350, 401))
+    seen = booth.overview(add_observer("Olga"))
     expect seen.int_at("booths.size") == 2 and site_gaps(seen) == (1, 1)
     expect booth_gaps(seen, 0) == (1, 0) and booth_gaps(seen, 1) == (0, 1)
   })
@@ -76,9 +66,10 @@ test "one election's extra papers don't offset another's missing ones, even if t
   (short, over) = (totals(750, 412, 338, 410), totals(750, 412, 338, 414))
   senate = each(sorted("senate", over), unsorted("senate", over))
   with_server(() => {
-    site = add_site()
-    sign(add_booth(site), [sorted("president", short), senate])
-    seen = overview(add_observer("Olga"), site)
+    booth = new_basica()
+    expect enter(booth.ana, booth.id, 0, [sorted("president", short), senate]).status() == 201
+    expect confirm(booth.beto, booth.id, 1).status() == 201
+    seen = booth.overview(add_observer("Olga"))
     expect booth_gaps(seen, 0) == (2, 2) and site_gaps(seen) == (2, 2)
   })
 }
@@ -90,7 +81,7 @@ test "papers canceled count, and papers handed out don't" {
     (totals(750, 421, 338, 412), (0, 0)),
   )
   with_server(() => {
-    seen = overview(add_observer("Olga"), basica(president).site)
+    seen = basica(president).overview(add_observer("Olga"))
     expect booth_gaps(seen, 0) == expected and seen.text_at("booths.0.status") == "mismatch"
   })
 }
@@ -99,13 +90,13 @@ test "a paper is still missing after a recount finds it, and after a closure" {
   with_server(() => {
     (booth, olga) = (basica(one_gone()), add_observer("Olga"))
     _ = recount(booth.ana, booth.id, 1, :found, 412)
-    seen = overview(olga, booth.site)
+    seen = booth.overview(olga)
     expect seen.text_at("booths.0.next_step") == "resolve" and booth_gaps(seen, 0) == (1, 0)
 
     _ = recount(booth.ana, booth.id, 1, :found, 411)
     _ = recount(booth.ana, booth.id, 1, :handed_out, 412)
     _ = scene.close(booth.beto, booth.id, 1)
-    after = overview(olga, booth.site)
+    after = booth.overview(olga)
     expect after.text_at("booths.0.status") == "closed_with_gap"
     expect after.json_at("booths.0.next_step") == "null"
     expect booth_gaps(after, 0) == (1, 0) and site_gaps(after) == (1, 0)
@@ -116,18 +107,17 @@ test "booths that are loaded together keep their own totals, signatures and reco
   with_server(() => {
     closed = scene.ready_to_close()
     _ = scene.close(closed.beto, closed.id, 1)
-    site = closed.site
     [gone, doubted, unsigned, revised] =
-      ["B", "C", "D", "E"].map(name => add_booth(site, name)) else panic("there are four")
+      ["B", "C", "D", "E"].map(name => closed.add_neighbor(name)) else panic("there are four")
 
-    sign(gone, sheet(one_gone()))
-    sign(doubted, sheet())
-    _ = recount(add_official("Caro", doubted), doubted, 1, :found, 411)
-    _ = enter(add_official("Dora", unsigned), unsigned, 0, sheet())
-    sign(revised, sheet(one_gone()))
-    _ = enter(add_official("Eva", revised), revised, 1, sheet())
+    gone.revise(1, one_gone())
+    doubted.revise(1, balanced())
+    _ = recount(doubted.ana, doubted.id, 1, :found, 411)
+    _ = enter(unsigned.ana, unsigned.id, 0, sheet())
+    revised.revise(1, one_gone())
+    _ = enter(revised.ana, revised.id, 1, sheet())
 
-    seen = overview(admin(), site)
+    seen = closed.overview()
     for i, (revision, status, next_step, missing) in [
       (1, "closed_with_gap", "null", 1),
       (1, "mismatch", `"recount"`, 1),
@@ -144,20 +134,20 @@ test "booths that are loaded together keep their own totals, signatures and reco
 
 test "every account gets the same overview, and reading it changes nothing" {
   with_server(() => {
-    site = scene.ready_to_close().site
-    (olga, fer) = (add_observer("Olga"), add_official("Fer", add_booth(add_site())))
-    saul = add_staff("Saúl")
+    (booth, far) = (scene.ready_to_close(), new_basica())
+    (olga, saul) = (add_observer("Olga"), add_staff("Saúl"))
     before = test_db.read_rows()
 
-    seen = overview(olga, site)
+    seen = booth.overview(olga)
     expect seen.text_at("booths.0.next_step") == "close"
-    for client in [admin(), saul, fer] { expect overview(client, site).body == seen.body }
-    expect overview(olga, 99).status() == 404
-    expect overview(anonymous(), site).status() == 401 and overview(anonymous(), 99).status() == 401
+    for client in [admin(), saul, far.ana] { expect booth.overview(client).body == seen.body }
+    expect olga.get("/sites/99/overview").status() == 404
+    expect booth.overview(anonymous()).status() == 401
+    expect anonymous().get("/sites/99/overview").status() == 401
     expect test_db.read_rows() == before
 
     _ = admin().post("/accounts/{olga.get("/me").int_at("id")}/token", "")
-    expect overview(olga, site).status() == 401
+    expect booth.overview(olga).status() == 401
   })
 }
 
@@ -195,21 +185,20 @@ test "an overview that's held up halfway shows nothing of what's saved meanwhile
   ]
   lock = locks[each(0..locks.size)]
   with_server(() => {
-    site = scene.ready_to_close().site
-    next = add_booth(site, "Contigua")
-    sign(next, sheet(one_gone()))
-    (nora, olga) = (add_official("Nora", next), add_observer("Olga"))
-    _ = recount(nora, next, 1, :found, 411)
-    _ = recount(nora, next, 1, :handed_out, 412)
-    before = overview(olga, site).body
+    booth = scene.ready_to_close()
+    (next, olga) = (booth.add_neighbor(), add_observer("Olga"))
+    next.revise(1, one_gone())
+    _ = recount(next.ana, next.id, 1, :found, 411)
+    _ = recount(next.ana, next.id, 1, :handed_out, 412)
+    before = booth.overview(olga).body
 
     _ = tasks.map_index(2, i => {
       if i == 0 { return change_behind(lock) }
       wait(200ms)  // By now, the table is locked.
-      expect overview(olga, site).body == before
+      expect booth.overview(olga).body == before
     })
 
-    after = overview(olga, site)
+    after = booth.overview(olga)
     expect after.text_at("booths.0.next_step") == "resolve" and site_gaps(after) == (5, 0)
     expect after.text_at("booths.1.status") == "closed_with_gap"
       and after.int_at("booths.size") == 3

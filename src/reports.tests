@@ -1,58 +1,54 @@
 import keys { KeyChecks }
-import server/scenarios { Reply, anonymous }
+import server/scenarios { anonymous }
 import server/test_db
 import ./papers { Pile, sorted, totals, unsorted }
 import ./scene {
-  add_booth, add_observer, add_official, add_site, admin, advised, balanced, basica, confirm, enter,
-  listing, recount, sheet, with_server,
+  StaffedBooth, add_observer, add_official, add_site, admin, advised, balanced, basica, confirm,
+  enter, listing, new_basica, one_gone, recount, sheet, with_server,
 }
 
 with scenarios
 with Keys, KeyChecks = scene.fake_keys()
 
-fn report(booth_id: Int) -> Reply { admin().get("/booths/{booth_id}/report") }
-
 test "a booth is accounted for once its latest totals balance, are sorted and are confirmed" {
   with_server(() => {
-    booth = add_booth(add_site())
-    (ana, beto) = (add_official("Ana", booth), add_official("Beto", booth))
-    expect report(booth).text_at("status") == "awaiting_totals"
-    expect report(booth).json_at("revision") == "null"
+    booth = new_basica()
+    StaffedBooth { id, ana, beto, .. } = booth
+    expect booth.report().text_at("status") == "awaiting_totals"
+    expect booth.report().json_at("revision") == "null"
 
-    _ = enter(ana, booth, 0, [sorted("president", balanced()), unsorted("senate", balanced())])
-    _ = confirm(beto, booth, 1)
-    expect report(booth).text_at("status") == "awaiting_sorting"
+    _ = enter(ana, id, 0, [sorted("president", balanced()), unsorted("senate", balanced())])
+    _ = confirm(beto, id, 1)
+    expect booth.report().text_at("status") == "awaiting_sorting"
 
-    _ = enter(ana, booth, 1, sheet())
-    expect report(booth).text_at("status") == "awaiting_confirmation"
-    confirmed = confirm(beto, booth, 2)
-    seen = add_observer("Olga").get("/booths/{booth}/report")
+    _ = enter(ana, id, 1, sheet())
+    expect booth.report().text_at("status") == "awaiting_confirmation"
+    confirmed = confirm(beto, id, 2)
+    seen = booth.report(add_observer("Olga"))
     expect seen.text_at("status") == "accounted_for" and seen.json_at("revision") == confirmed.body
     expect seen.json_at("recount_first") == "null" and seen.json_at("recount_next") == "[]"
 
-    _ = enter(ana, booth, 2, sheet())
-    expect report(booth).text_at("status") == "awaiting_confirmation"
-    expect report(99).status() == 404 and anonymous().get("/booths/1/report").status() == 401
+    _ = enter(ana, id, 2, sheet())
+    expect booth.report().text_at("status") == "awaiting_confirmation"
+    expect admin().get("/booths/99/report").status() == 404
+    expect booth.report(anonymous()).status() == 401
   })
 }
 
 test "gaps in two elections that sum to nothing are a mismatch, even once confirmed" {
   with_server(() => {
-    booth = add_booth(add_site())
-    tallies = sheet(totals(750, 412, 338, 410), totals(750, 412, 338, 414))
-    _ = enter(add_official("Ana", booth), booth, 0, tallies)
-    expect confirm(add_official("Beto", booth), booth, 1).status() == 201
-    expect report(booth).text_at("status") == "mismatch"
+    booth = basica(totals(750, 412, 338, 410), senate: totals(750, 412, 338, 414))
+    expect booth.report().text_at("status") == "mismatch"
   })
 }
 
 test "swapped digits are suggested, and no count changes" {
   with_server(() => {
-    booth = add_booth(add_site())
-    entered = enter(add_official("Ana", booth), booth, 0, sheet(senate: totals(750, 412, 383, 412)))
+    booth = new_basica()
+    entered = enter(booth.ana, booth.id, 0, sheet(senate: totals(750, 412, 383, 412)))
     before = test_db.rows("select * from tally order by election")
 
-    seen = report(booth)
+    seen = booth.report()
     expect seen.int_at("explanations.size") == 1
     expect seen.text_at("explanations.0.kind") == "swapped_digits"
     expect seen.text_at("explanations.0.message")
@@ -69,26 +65,25 @@ test "swapped digits are suggested, and no count changes" {
 
 test "strays are looked for in the latest totals of the same site's booths" {
   with_server(() => {
-    site = add_site()
-    (ours, next, far) = (add_booth(site), add_booth(site, "Contigua"), add_booth(add_site()))
+    ours = new_basica()
+    (next, far) = (ours.add_neighbor(), new_basica())
     (short, over) = (totals(750, 412, 338, 410), totals(750, 500, 250, 502))
-    _ = enter(add_official("Ana", ours), ours, 0, sheet(senate: short))
-    _ = enter(add_official("Fer", far), far, 0, sheet(senate: over))
-    expect report(ours).int_at("explanations.size") == 0
+    _ = enter(ours.ana, ours.id, 0, sheet(senate: short))
+    _ = enter(far.ana, far.id, 0, sheet(senate: over))
+    expect ours.report().int_at("explanations.size") == 0
 
-    nora = add_official("Nora", next)
-    _ = enter(nora, next, 0, sheet())
-    _ = enter(nora, next, 1, sheet(senate: over))
-    seen = report(ours)
+    _ = enter(next.ana, next.id, 0, sheet())
+    _ = enter(next.ana, next.id, 1, sheet(senate: over))
+    seen = ours.report()
     expect seen.int_at("explanations.size") == 1 and seen.text_at("status") == "mismatch"
     expect seen.text_at("explanations.0.message")
       == "2 papers for senate from Básica may have been dropped in the senate box of Contigua."
     expect seen.int_at("explanations.0.over.box.revision") == 2
-    expect report(next).json_at("explanations") == seen.json_at("explanations")
+    expect next.report().json_at("explanations") == seen.json_at("explanations")
 
-    _ = enter(nora, next, 2, sheet())
-    expect report(ours).int_at("explanations.size") == 0
-    expect report(next).text_at("status") == "awaiting_confirmation"
+    _ = enter(next.ana, next.id, 2, sheet())
+    expect ours.report().int_at("explanations.size") == 0
+    expect next.report().text_at("status") == "awaiting_confirmation"
   })
 }
 
@@ -139,7 +134,7 @@ test "a booth that balances is disputed until its pile's latest recount agrees" 
 
 test "a dispute ranks after a mismatch, and ahead of sorting and confirming" {
   with_server(() => {
-    booth = basica(totals(750, 412, 338, 411), is_sorted: false)
+    booth = basica(one_gone(), is_sorted: false)
     _ = recount(booth.beto, booth.id, 1, :received, 751)
     expect booth.report().text_at("status") == "mismatch"
     _ = enter(booth.ana, booth.id, 1, [
@@ -152,7 +147,7 @@ test "a dispute ranks after a mismatch, and ahead of sorting and confirming" {
 
 test "a recount that would close the gap changes no total, and the booth is still a mismatch" {
   with_server(() => {
-    booth = basica(totals(750, 412, 338, 411))
+    booth = basica(one_gone())
     before = booth.report().json_at("revision")
     _ = recount(booth.beto, booth.id, 1, :found, 412)
     seen = booth.report()
@@ -190,7 +185,7 @@ test "a dispute outlasts revisions that end its recount" {
       booth.expect_status("disputed")
     }
 
-    booth.revise(4, scene.one_gone())
+    booth.revise(4, one_gone())
     booth.expect_status("mismatch", "recount")
     expect booth.report().json_at("settled") == "[]" and booth.report().json_at("disputed") == "[]"
 
@@ -206,7 +201,7 @@ test "piles are listed in the booth's order of elections" {
     _ = enter(ana, booth, 0, sheet())
     _ = recount(ana, booth, 1, :received, 750)
     _ = recount(ana, booth, 1, :found, 412, "senate")
-    expect report(booth).json_at("settled")
+    expect ana.get("/booths/{booth}/report").json_at("settled")
       == `[{"election":"senate","pile":"found"},{"election":"president","pile":"received"}]`
   })
 }
@@ -266,32 +261,30 @@ test "a swap is still offered once another pile, or another election's, is settl
 
 test "a wrong box is still offered once a box is settled, and the other box is advised first" {
   with_server(() => {
-    booth = add_booth(add_site())
-    ana = add_official("Ana", booth)
+    booth = new_basica()
     (short, over) = (totals(750, 412, 338, 410), totals(750, 412, 338, 414))
-    _ = enter(ana, booth, 0, [sorted("president", short), unsorted("senate", over)])
-    _ = recount(ana, booth, 1, :found, 414, "senate")
-    expect report(booth).text_at("explanations.0.kind") == "wrong_box"
-    expect report(booth).json_at("recount_first") == `{"election":"president","pile":"found"}`
+    _ = enter(booth.ana, booth.id, 0, [sorted("president", short), unsorted("senate", over)])
+    _ = recount(booth.ana, booth.id, 1, :found, 414, "senate")
+    expect booth.report().text_at("explanations.0.kind") == "wrong_box"
+    expect booth.report().json_at("recount_first") == `{"election":"president","pile":"found"}`
   })
 }
 
 test "a mismatch's next step is the first of sort, resolve, recount, confirm and close" {
   with_server(() => {
-    short = totals(750, 412, 338, 411)
-    booth = basica(short, is_sorted: false)
+    booth = basica(one_gone(), is_sorted: false)
     _ = recount(booth.ana, booth.id, 1, :canceled, 337, "senate")
     expect booth.report().text_at("next_step") == "sort"
 
     // The disputed pile is in no balance that's off, so it isn't advised.
-    _ = enter(booth.ana, booth.id, 1, sheet(short))
+    _ = enter(booth.ana, booth.id, 1, sheet(one_gone()))
     expect booth.report().text_at("next_step") == "resolve"
     expect advised(booth.report()) == listing([:found, :handed_out])
 
     _ = recount(booth.ana, booth.id, 2, :canceled, 338, "senate")
     for pile in [Pile.found, Pile.handed_out] {
       expect booth.report().text_at("next_step") == "recount"
-      _ = recount(booth.ana, booth.id, 2, pile, short.count(pile))
+      _ = recount(booth.ana, booth.id, 2, pile, one_gone().count(pile))
     }
 
     expect booth.report().text_at("next_step") == "confirm"

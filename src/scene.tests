@@ -51,7 +51,13 @@ pub fn add_observer(name: Str) -> TestClient {
   add_account(name, json.object().put("name", name).put("role", "observer").finish())
 }
 
+pub fn add_staff(name: Str) -> TestClient {
+  add_account(name, json.object().put("name", name).put("role", "staff").finish())
+}
+
 pub fn balanced() -> Totals { totals(750, 412, 338, 412) }
+pub fn one_gone() -> Totals { totals(750, 412, 338, 411) }
+pub fn zeros() -> Totals { totals(0, 0, 0, 0) }
 
 // The tallies of a booth from `add_booth`, whose boxes are sorted.
 pub fn sheet(president: Totals = balanced(), senate: Totals = balanced()) -> List<Tally> {
@@ -83,27 +89,34 @@ pub fn recount(
   client.post("/booths/{booth_id}/revisions/{number}/recounts", body)
 }
 
-pub fn add_staff(name: Str) -> TestClient {
-  add_account(name, json.object().put("name", name).put("role", "staff").finish())
+// A booth from `add_booth`, with two officials of its own.
+pub data StaffedBooth { site: Int, id: Int, ana: TestClient, beto: TestClient }
+
+pub fn add_staffed_booth(site: Int, name: Str = "Básica") -> StaffedBooth {
+  id = add_booth(site, name)
+  StaffedBooth { site, id, ana: add_official("Ana", id), beto: add_official("Beto", id) }
 }
 
-// Básica and its officials, as the tests of recounts and closures start.
-pub data Basica { site: Int, id: Int, ana: TestClient, beto: TestClient }
+// Básica is alone at a new site, and has entered nothing.
+pub fn new_basica() -> StaffedBooth { add_staffed_booth(add_site()) }
 
-// Ana has entered these totals, and Beto has confirmed them.
-pub fn basica(president: Totals, is_sorted: Bool = true, senate: Totals = balanced()) -> Basica {
-  site = add_site()
-  id = add_booth(site)
-  booth = Basica { site, id, ana: add_official("Ana", id), beto: add_official("Beto", id) }
+// The same, once Ana has entered these totals and Beto has confirmed them.
+pub fn basica(
+  president: Totals,
+  is_sorted: Bool = true,
+  senate: Totals = balanced(),
+) -> StaffedBooth {
+  booth = new_basica()
   booth.revise(1, president, is_sorted, senate)
   booth
 }
 
-pub fn one_gone() -> Totals { totals(750, 412, 338, 411) }
-pub fn zeros() -> Totals { totals(0, 0, 0, 0) }
+pub fn StaffedBooth.add_neighbor(self, name: Str = "Contigua") -> StaffedBooth {
+  add_staffed_booth(@site, name)
+}
 
 // A paper is gone, and both piles are settled, so the next step is for Beto to close revision 1.
-pub fn ready_to_close() -> Basica {
+pub fn ready_to_close() -> StaffedBooth {
   booth = basica(one_gone())
   expect recount(booth.ana, booth.id, 1, :found, 411).status() == 201
   expect recount(booth.beto, booth.id, 1, :handed_out, 412).status() == 201
@@ -111,7 +124,7 @@ pub fn ready_to_close() -> Basica {
 }
 
 // Ana enters the revision with this number, and Beto confirms it.
-pub fn Basica.revise(
+pub fn StaffedBooth.revise(
   self,
   number: Int,
   president: Totals,
@@ -123,11 +136,16 @@ pub fn Basica.revise(
   expect confirm(@beto, @id, number).status() == 201
 }
 
-pub fn Basica.report(self) -> Reply { admin().get("/booths/{@id}/report") }
-pub fn Basica.overview(self) -> Reply { admin().get("/sites/{@site}/overview") }
+pub fn StaffedBooth.report(self, reader: TestClient = admin()) -> Reply {
+  reader.get("/booths/{@id}/report")
+}
+
+pub fn StaffedBooth.overview(self, reader: TestClient = admin()) -> Reply {
+  reader.get("/sites/{@site}/overview")
+}
 
 // The booth's report and its site's overview both have to say this.
-pub fn Basica.expect_status(self, status: Str, next_step: Str? = none) {
+pub fn StaffedBooth.expect_status(self, status: Str, next_step: Str? = none) {
   step = if next_step is some(name) { json.quote(name) } else { "null" }
   for (seen, path) in [(@report(), ""), (@overview(), "booths.0.")] {
     expect seen.text_at("{path}status") == status
