@@ -2,8 +2,8 @@ import keys { KeyChecks }
 import tasks
 import server/scenarios { Reply, wait }
 import ./scene {
-  add_booth, add_observer, add_official, add_site, add_staff, admin, enter, sheet, with_server,
-  with_token,
+  StaffedBooth, add_booth, add_observer, add_site, add_staff, admin, enter, new_basica, sheet,
+  with_server, with_token,
 }
 
 with scenarios
@@ -11,8 +11,7 @@ with Keys, KeyChecks = scene.fake_keys()
 
 test "a token says who you are and where you serve, until it's replaced" {
   with_server(() => {
-    booth = add_booth(add_site())
-    ana = add_official("Ana", booth)
+    ana = new_basica().ana
     expect ana.get("/me").body == `{"id":2,"name":"Ana","role":"official","booth_id":1}`
     expect admin().get("/accounts").json_at("items.1") == ana.get("/me").body
     expect with_token("stranger", "a guess").get("/me").status() == 401
@@ -37,14 +36,14 @@ pub fn shut_out_during(account_id: Int, send: concurrent fn() -> Reply) -> Reply
 
 test "a write that's under way when its token is replaced isn't saved" {
   with_server(() => {
-    booth = add_booth(add_site())
-    ana = add_official("Ana", booth).with_slow_body(2s)
-    expect shut_out_during(2, () => enter(ana, booth, 0, sheet())).status() == 401
-    expect admin().get("/booths/{booth}/revisions").int_at("items.size") == 0
+    booth = new_basica()
+    ana = booth.ana.with_slow_body(2s)
+    expect shut_out_during(2, () => enter(ana, booth.id, 0, sheet())).status() == 401
+    expect admin().get("/booths/{booth.id}/revisions").int_at("items.size") == 0
 
     // Otherwise staff could let themselves back in.
     saul = add_staff("Saúl").with_slow_body(2s)
-    expect shut_out_during(3, () => saul.post("/accounts/3/token", `{    }`)).status() == 401
+    expect shut_out_during(4, () => saul.post("/accounts/4/token", `{    }`)).status() == 401
   })
 }
 
@@ -76,21 +75,20 @@ test "nobody is issued a token for the admin" {
 
 test "while the database is down, nobody is told that their token is wrong" {
   with_server(() => {
-    booth = add_booth(add_site())
-    ana = add_official("Ana", booth)
+    StaffedBooth { id, ana, .. } = new_basica()
     scenarios.set_peer("sql", :down)
-    expect ana.get("/me").status() == 503 and enter(ana, booth, 0, sheet()).status() == 503
+    expect ana.get("/me").status() == 503 and enter(ana, id, 0, sheet()).status() == 503
     expect admin().get("/healthz").status() == 200
 
     scenarios.set_peer("sql", :ok)
     wait(10s)
-    expect enter(ana, booth, 0, sheet()).int_at("number") == 1
+    expect enter(ana, id, 0, sheet()).int_at("number") == 1
   })
 }
 
 test "only staff set things up" {
   with_server(() => {
-    for client in [add_official("Ana", add_booth(add_site())), add_observer("Olga")] {
+    for client in [new_basica().ana, add_observer("Olga")] {
       expect client.get("/booths").int_at("items.size") == 1
       expect client.get("/accounts").status() == 403
       for path in ["/sites", "/booths", "/accounts", "/accounts/2/token"] {

@@ -5,8 +5,8 @@ import server/test_db
 import ./accounts
 import ./papers { Pile, totals }
 import ./scene {
-  StaffedBooth, add_booth, add_observer, add_official, add_staff, admin, advised, balanced, basica,
-  confirm, enter, listing, one_gone, ready_to_close, recount, sheet, with_server,
+  StaffedBooth, add_observer, add_official, add_staff, admin, advised, balanced, basica, confirm,
+  enter, listing, one_gone, ready_to_close, recount, sheet, with_server,
 }
 
 with scenarios
@@ -76,20 +76,19 @@ test "a total that's corrected after a recount needs another, and a confirmation
 test "a closed booth is still shown a wrong box, and stays closed whatever its neighbor enters" {
   with_server(() => {
     booth = basica(one_gone())
-    next = add_booth(booth.site, "Contigua")
-    nora = add_official("Nora", next)
-    _ = enter(nora, next, 0, sheet(totals(750, 400, 350, 401)))
+    next = booth.add_neighbor()
+    _ = enter(next.ana, next.id, 0, sheet(totals(750, 400, 350, 401)))
     _ = recount(booth.ana, booth.id, 1, :found, 411)
     _ = recount(booth.ana, booth.id, 1, :handed_out, 412)
     expect scene.close(booth.beto, booth.id, 1).status() == 201
 
-    (ours, theirs) = (booth.report(), nora.get("/booths/{next}/report"))
+    (ours, theirs) = (booth.report(), next.report(next.ana))
     expect ours.text_at("explanations.0.kind") == "wrong_box"
     expect theirs.json_at("explanations") == ours.json_at("explanations")
     expect ours.text_at("status") == "closed_with_gap" and advised(ours) == "[]"
     expect theirs.text_at("status") == "mismatch" and theirs.json_at("settled") == "[]"
 
-    _ = enter(nora, next, 1, sheet(totals(750, 400, 350, 400)))
+    _ = enter(next.ana, next.id, 1, sheet(totals(750, 400, 350, 400)))
     expect booth.report().json_at("explanations") == "[]"
     expect booth.report().text_at("status") == "closed_with_gap"
   })
@@ -197,8 +196,8 @@ test "a closure is by one of the booth's officials, of its latest revision, and 
     booth = ready_to_close()
     StaffedBooth { id, beto, .. } = booth
     booth.revise(2, one_gone())
-    nora = add_official("Nora", add_booth(booth.site, "Contigua"))
-    for client in [nora, add_observer("Olga"), add_staff("Saúl"), admin()] {
+    neighbor = booth.add_neighbor().beto
+    for client in [neighbor, add_observer("Olga"), add_staff("Saúl"), admin()] {
       expect scene.close(client, id, 2).status() == 403
     }
 

@@ -6,8 +6,8 @@ import server/test_db
 import ./main
 import ./papers { Pile, totals }
 import ./scene {
-  StaffedBooth, add_booth, add_official, add_site, add_staff, admin, confirm, enter, sheet,
-  with_server, with_token,
+  StaffedBooth, add_staff, admin, balanced, basica, confirm, enter, one_gone, sheet, with_server,
+  with_token,
 }
 
 with scenarios
@@ -22,16 +22,13 @@ fn outcome(statement: sql.Statement) -> Text {
   "saved"
 }
 
-// At booth 1, Ana (account 2) has entered two revisions, and Beto (3) has confirmed the first. Nora
-// (4) serves at booth 2.
+// At booth 1, Ana (account 2) has entered two revisions, and Beto (3) has confirmed the first.
+// Accounts 4 and 5 serve at booth 2.
 fn with_history(scene: fn()) {
   with_server(() => {
-    site = add_site()
-    (booth, other) = (add_booth(site), add_booth(site, "Contigua"))
-    (ana, beto) = (add_official("Ana", booth), add_official("Beto", booth))
-    _ = add_official("Nora", other)
-    expect enter(ana, booth, 0, sheet()).status() == 201 and confirm(beto, booth, 1).status() == 201
-    expect enter(ana, booth, 1, sheet()).status() == 201
+    booth = basica(balanced())
+    _ = booth.add_neighbor()
+    expect enter(booth.ana, booth.id, 1, sheet()).status() == 201
     scene()
   })
 }
@@ -115,8 +112,8 @@ fn add_closure(revision: Int, by: Int) -> Text {
 test "a closure is by a second official, is of the latest revision once confirmed, and is final" {
   with_server(() => {
     booth = scene.ready_to_close()
-    _ = add_official("Nora", add_booth(booth.site, "Contigua"))
-    _ = enter(booth.ana, 1, 1, sheet(scene.one_gone()))
+    _ = booth.add_neighbor()
+    _ = enter(booth.ana, 1, 1, sheet(one_gone()))
     expect add_closure(1, 3).contains("closed_while_latest")
     expect add_closure(2, 3).contains("closed_once_confirmed")
     _ = confirm(booth.beto, 1, 2)
@@ -138,15 +135,15 @@ test "a closure needs sorted boxes, no dispute, and recounts that still stand" {
     expect add_closure(1, 3).contains("closed_once_settled")
     _ = scene.recount(booth.ana, 1, 1, :received, 750, "senate")
 
-    booth.revise(2, scene.one_gone(), is_sorted: false)
+    booth.revise(2, one_gone(), is_sorted: false)
     _ = scene.recount(booth.ana, 1, 2, :found, 411)
     expect add_closure(2, 3).contains("closed_once_sorted")
-    booth.revise(3, scene.one_gone())
+    booth.revise(3, one_gone())
     expect add_closure(3, 3).contains("closed_once_settled")
     _ = scene.recount(booth.ana, 1, 3, :found, 411)
 
     booth.revise(4, totals(750, 411, 339, 411))
-    booth.revise(5, scene.one_gone())
+    booth.revise(5, one_gone())
     expect add_closure(5, 3).contains("closed_once_settled")
     _ = scene.recount(booth.ana, 1, 5, :handed_out, 412)
     expect add_closure(5, 3) == "saved"
@@ -157,9 +154,9 @@ test "a closure needs each pile's latest recount to equal its total, even one th
   pile = each(Pile.all)
   with_server(() => {
     booth = scene.ready_to_close()
-    _ = scene.recount(booth.ana, 1, 1, pile, scene.balanced().count(pile), "senate")
+    _ = scene.recount(booth.ana, 1, 1, pile, balanced().count(pile), "senate")
     senate = totals(760, 420, 340, 420)
-    booth.revise(2, scene.one_gone(), senate: senate)
+    booth.revise(2, one_gone(), senate: senate)
     expect add_closure(2, 3).contains("closed_once_undisputed")
     _ = scene.recount(booth.ana, 1, 2, pile, senate.count(pile), "senate")
     expect add_closure(2, 3) == "saved"
@@ -169,13 +166,13 @@ test "a closure needs each pile's latest recount to equal its total, even one th
 test "a closure needs a recount of `received` that still stands, for an election that's all zeros" {
   with_server(() => {
     booth = scene.ready_to_close()
-    booth.revise(2, scene.one_gone(), senate: scene.zeros())
+    booth.revise(2, one_gone(), senate: scene.zeros())
     _ = scene.recount(booth.ana, 1, 2, :found, 0, "senate")
     expect add_closure(2, 3).contains("closed_once_counted")
     _ = scene.recount(booth.ana, 1, 2, :received, 0, "senate")
 
-    booth.revise(3, scene.one_gone())
-    booth.revise(4, scene.one_gone(), senate: scene.zeros())
+    booth.revise(3, one_gone())
+    booth.revise(4, one_gone(), senate: scene.zeros())
     expect add_closure(4, 3).contains("closed_once_counted")
     _ = scene.recount(booth.ana, 1, 4, :received, 0, "senate")
     expect add_closure(4, 3) == "saved"
@@ -184,12 +181,12 @@ test "a closure needs a recount of `received` that still stands, for an election
 
 test "a closure needs a recount of just the piles in a balance that's off" {
   (entered, needed) = each(
-    (totals(750, 412, 338, 411), List<Pile>() + [:handed_out, :found]),
+    (one_gone(), List<Pile>() + [:handed_out, :found]),
     (totals(750, 412, 337, 412), List<Pile>() + [:received, :handed_out, :canceled]),
   )
   skipped = each(Pile.all)
   with_server(() => {
-    booth = scene.basica(entered)
+    booth = basica(entered)
     for pile in Pile.all.filter(pile => pile != skipped) {
       _ = scene.recount(booth.ana, 1, 1, pile, entered.count(pile))
     }
@@ -215,11 +212,12 @@ test "what a revision shows of its booth and its signers can't be changed" {
 test "one statement ends every token, even a spare that shut-out staff made for themselves" {
   with_history(() => {
     saul = add_staff("Saúl")
+    sauls_token = "/accounts/{saul.get("/me").int_at("id")}/token"
     spare_id = saul.post("/accounts", `{"name":"Spare","role":"staff"}`).int_at("id")
     spare = with_token("Spare", saul.post("/accounts/{spare_id}/token", "").text_at("token"))
-    expect admin().post("/accounts/5/token", "").status() == 201
+    expect admin().post(sauls_token, "").status() == 201
     expect saul.get("/me").status() == 401
-    back = with_token("Saúl", spare.post("/accounts/5/token", "").text_at("token"))
+    back = with_token("Saúl", spare.post(sauls_token, "").text_at("token"))
     expect back.get("/me").text_at("name") == "Saúl"
 
     expect outcome("update account set token_hash = null") == "saved"
@@ -306,7 +304,7 @@ fn with_older_closure(later_rows: List<Sql>, scene: fn(StaffedBooth)) {
 test "a revision that was closed with a blank election stays closed, and a new one can't be" {
   with_older_closure([], booth => {
     booth.expect_status("closed_with_gap")
-    booth.revise(2, scene.one_gone(), senate: scene.zeros())
+    booth.revise(2, one_gone(), senate: scene.zeros())
     booth.expect_status("awaiting_totals")
     expect scene.close(booth.beto, 1, 2).status() == 409
   })

@@ -5,8 +5,7 @@ import keys { KeyChecks }
 import sql
 import server/scenarios { checkpoint, wait }
 import server/test_db
-import ./papers
-import ./scene { add_booth, add_observer, add_official, add_site, admin, enter, sheet, with_server }
+import ./scene { add_observer, admin, enter, new_basica, one_gone, sheet, with_server }
 
 with scenarios
 with Keys, KeyChecks = scene.fake_keys()
@@ -52,10 +51,9 @@ fn is_stored(text: Str) -> Bool {
 
 test "a voter's name is neither stored nor logged, wherever in a request it's put" {
   with_server(() => {
-    booth = add_booth(add_site())
-    people = [add_official("Ana", booth), add_official("Beto", booth), add_observer("Olga")]
-    short = papers.totals(750, 412, 338, 411)
-    good = json.object().put("replaces", 0).put("tallies", sheet(senate: short)).finish()
+    booth = new_basica()
+    people = [booth.ana, booth.beto, add_observer("Olga")]
+    good = json.object().put("replaces", 0).put("tallies", sheet(senate: one_gone())).finish()
     recount = `{"election":"senate","pile":"found","count":411}`
     bad_bodies = [
       `{"name":"juanito"}`,
@@ -95,7 +93,7 @@ test "a voter's name is neither stored nor logged, wherever in a request it's pu
     expect beto.post("/booths/1/revisions/1/confirmation?voter=juanito", "").status() == 201
     recounter = people[0].with_header("idempotency-key", "juanito 2")
     expect recounter.post("{first}/recounts?voter=juanito", recount).status() == 201
-    _ = scene.recount(people[0], booth, 1, :handed_out, 412, "senate")
+    _ = scene.recount(people[0], booth.id, 1, :handed_out, 412, "senate")
     closer = people[1].with_header("idempotency-key", "juanito 2")
     expect closer.post("{first}/closure?voter=juanito", "").status() == 201
 
@@ -109,16 +107,16 @@ test "a voter's name is neither stored nor logged, wherever in a request it's pu
 
 test "an idempotency key is kept as a hash, and for a day" {
   with_server(() => {
-    booth = add_booth(add_site())
-    ana = add_official("Ana", booth).with_header("idempotency-key", "juanito")
-    entered = enter(ana, booth, 0, sheet())
+    booth = new_basica()
+    ana = booth.ana.with_header("idempotency-key", "juanito")
+    entered = enter(ana, booth.id, 0, sheet())
     expect texts("select who from acted_once where key ~ '^\\s*[0-9a-f]\{64\}$'") == ["2"]
 
     wait(23h)
-    expect enter(ana, booth, 0, sheet()).body == entered.body
+    expect enter(ana, booth.id, 0, sheet()).body == entered.body
     wait(2h)
     expect texts("select who from acted_once").is_empty()
-    expect enter(ana, booth, 0, sheet()).text_at("code") == "not_latest"
-    expect admin().get("/booths/{booth}/revisions").int_at("items.size") == 1
+    expect enter(ana, booth.id, 0, sheet()).text_at("code") == "not_latest"
+    expect admin().get("/booths/{booth.id}/revisions").int_at("items.size") == 1
   })
 }

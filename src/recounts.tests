@@ -3,7 +3,7 @@ import tasks
 import server/scenarios { anonymous }
 import server/test_db
 import ./scene {
-  add_booth, add_observer, add_official, add_site, add_staff, admin, enter, recount, sheet,
+  StaffedBooth, add_observer, add_official, add_staff, admin, enter, new_basica, recount, sheet,
   with_server,
 }
 
@@ -12,27 +12,27 @@ with Keys, KeyChecks = scene.fake_keys()
 
 test "an observer reads every recount, oldest first, and no total has changed" {
   with_server(() => {
-    site = add_site()
-    (booth, other) = (add_booth(site), add_booth(site, "Contigua"))
-    (ana, beto) = (add_official("Ana", booth), add_official("Beto", booth))
-    entered = enter(ana, booth, 0, sheet())
-    first = recount(beto, booth, 1, :handed_out, 999_999, "senate")
+    booth = new_basica()
+    StaffedBooth { id, ana, beto, .. } = booth
+    other = booth.add_neighbor().id
+    entered = enter(ana, id, 0, sheet())
+    first = recount(beto, id, 1, :handed_out, 999_999, "senate")
     expect first.status() == 201 and first.is_time_near("counted.at", 0s)
     expect first.body
       == `{"revision":1,"election":"senate","pile":"handed_out","count":999999,"counted":`
         + `{"official_id":3,"name":"Beto","at":`
         + "{first.json_at("counted.at")}\}\}"
 
-    second = recount(ana, booth, 1, :handed_out, 0, "senate")
-    _ = enter(ana, booth, 1, sheet())
-    third = recount(ana, booth, 2, :found, 412)
+    second = recount(ana, id, 1, :handed_out, 0, "senate")
+    _ = enter(ana, id, 1, sheet())
+    third = recount(ana, id, 2, :found, 412)
     expect third.int_at("revision") == 2 and third.text_at("counted.name") == "Ana"
 
-    (olga, path) = (add_observer("Olga"), "/booths/{booth}/recounts")
+    (olga, path) = (add_observer("Olga"), "/booths/{id}/recounts")
     expect olga.get(path).json_at("items") == "[{first.body},{second.body},{third.body}]"
     next = olga.get("{path}?limit=2").text_at("next")
     expect olga.get("{path}?after={next}").json_at("items") == "[{third.body}]"
-    expect olga.get("/booths/{booth}/revisions/1").body == entered.body
+    expect olga.get("/booths/{id}/revisions/1").body == entered.body
     expect olga.get("/booths/{other}/recounts").json_at("items") == "[]"
     expect olga.get("/booths/9/recounts").status() == 404 and anonymous().get(path).status() == 401
   })
@@ -40,21 +40,19 @@ test "an observer reads every recount, oldest first, and no total has changed" {
 
 test "only a booth's own officials recount, and only on its latest revision" {
   with_server(() => {
-    site = add_site()
-    (booth, other) = (add_booth(site), add_booth(site, "Contigua"))
-    ana = add_official("Ana", booth)
-    for replaces in [0, 1] { _ = enter(ana, booth, replaces, sheet()) }
-    for client in [add_official("Nora", other), add_observer("Olga"), add_staff("Saúl"), admin()] {
-      expect recount(client, booth, 2, :found, 412).status() == 403
+    booth = new_basica()
+    StaffedBooth { id, ana, .. } = booth
+    neighbor = booth.add_neighbor().ana
+    for replaces in [0, 1] { _ = enter(ana, id, replaces, sheet()) }
+    for client in [neighbor, add_observer("Olga"), add_staff("Saúl"), admin()] {
+      expect recount(client, id, 2, :found, 412).status() == 403
     }
 
-    expect recount(anonymous(), booth, 2, :found, 412).status() == 401
+    expect recount(anonymous(), id, 2, :found, 412).status() == 401
     expect recount(ana, 9, 2, :found, 412).status() == 403
-    for number in [0, 3] {
-      expect recount(ana, booth, number, :found, 412).status() == 404
-    }
+    for number in [0, 3] { expect recount(ana, id, number, :found, 412).status() == 404 }
 
-    stale = recount(ana, booth, 1, :found, 412)
+    stale = recount(ana, id, 1, :found, 412)
     expect stale.status() == 409 and stale.text_at("code") == "not_latest"
     expect test_db.rows("select 1 from recount").is_empty()
   })
@@ -62,10 +60,9 @@ test "only a booth's own officials recount, and only on its latest revision" {
 
 test "a recount is a count of one of the booth's piles, and nothing else" {
   with_server(() => {
-    booth = add_booth(add_site())
-    ana = add_official("Ana", booth)
-    _ = enter(ana, booth, 0, sheet())
-    path = "/booths/{booth}/revisions/1/recounts"
+    StaffedBooth { id, ana, .. } = new_basica()
+    _ = enter(ana, id, 0, sheet())
+    path = "/booths/{id}/revisions/1/recounts"
     good = `{"election":"president","pile":"found","count":411}`
     for (part, bad) in [
       ("president", "mayor"),
@@ -86,33 +83,32 @@ test "a recount is a count of one of the booth's piles, and nothing else" {
 
 test "an official's 1,001st recount is refused, even on a new revision, but not a colleague's first" {
   with_server(() => {
-    booth = add_booth(add_site())
-    (ana, beto) = (add_official("Ana", booth), add_official("Beto", booth))
-    _ = enter(ana, booth, 0, sheet())
+    StaffedBooth { id, ana, beto, .. } = new_basica()
+    _ = enter(ana, id, 0, sheet())
     with db.Pool = db.new_pool(), db.Db = test_db.of_scene() {
       db.transaction(tx => tx.execute("""
         insert into recount select 1, generate_series(1, 999), 1, 'senate', 'found', 412, 2
         """))
     }
 
-    expect recount(ana, booth, 1, :found, 412).status() == 201
-    expect enter(ana, booth, 1, sheet()).status() == 201
-    refused = recount(ana, booth, 2, :found, 412)
+    expect recount(ana, id, 1, :found, 412).status() == 201
+    expect enter(ana, id, 1, sheet()).status() == 201
+    refused = recount(ana, id, 2, :found, 412)
     expect refused.status() == 409 and refused.text_at("code") == "too_many_recounts"
-    expect recount(beto, booth, 2, :found, 412).status() == 201
+    expect recount(beto, id, 2, :found, 412).status() == 201
   })
 }
 
 test "recounts that arrive at once are all kept" {
   with_server(() => {
-    booth = add_booth(add_site())
-    officials = ["Ana", "Beto", "Caro"].map(name => add_official(name, booth))
-    _ = enter(officials[0], booth, 0, sheet())
+    StaffedBooth { id, ana, beto, .. } = new_basica()
+    officials = [ana, beto, add_official("Caro", id)]
+    _ = enter(officials[0], id, 0, sheet())
     replies = simulate(only: [], () => {
-      tasks.map_index(3, i => recount(officials[i], booth, 1, :found, 410 + i))
+      tasks.map_index(3, i => recount(officials[i], id, 1, :found, 410 + i))
     })
 
-    listed = admin().get("/booths/{booth}/recounts")
+    listed = admin().get("/booths/{id}/recounts")
     expect listed.int_at("items.size") == 3
     expect replies.all(reply => reply.status() == 201 and listed.body.contains(reply.body))
   })
