@@ -4,10 +4,10 @@ import sql
 import server/scenarios
 import server/test_db
 import ./main
-import ./papers { Pile, totals }
+import ./papers { Pile, Totals, totals }
 import ./scene {
   StaffedBooth, add_staff, admin, balanced, basica, confirm, enter, one_gone, sheet, with_server,
-  with_token,
+  with_token, zeros,
 }
 
 with scenarios
@@ -15,10 +15,7 @@ with Keys, KeyChecks = scene.fake_keys()
 
 // Returns why the database refused the statement, or "saved".
 fn outcome(statement: sql.Statement) -> Text {
-  with db.Pool = db.new_pool(), db.Db = test_db.of_scene() {
-    db.transaction(tx => tx.execute(statement)) catch e { return e.operator_message() }
-  }
-
+  scene.run_sql([statement]) catch e { return e.operator_message() }
   "saved"
 }
 
@@ -166,13 +163,13 @@ test "a closure needs each pile's latest recount to equal its total, even one th
 test "a closure needs a recount of `received` that still stands, for an election that's all zeros" {
   with_server(() => {
     booth = scene.ready_to_close()
-    booth.revise(2, one_gone(), senate: scene.zeros())
+    booth.revise(2, one_gone(), senate: zeros())
     _ = scene.recount(booth.ana, 1, 2, :found, 0, "senate")
     expect add_closure(2, 3).contains("closed_once_counted")
     _ = scene.recount(booth.ana, 1, 2, :received, 0, "senate")
 
     booth.revise(3, one_gone())
-    booth.revise(4, one_gone(), senate: scene.zeros())
+    booth.revise(4, one_gone(), senate: zeros())
     expect add_closure(4, 3).contains("closed_once_counted")
     _ = scene.recount(booth.ana, 1, 4, :received, 0, "senate")
     expect add_closure(4, 3) == "saved"
@@ -227,6 +224,18 @@ test "one statement ends every token, even a spare that shut-out staff made for 
   })
 }
 
+// ## Upgrades
+
+// How many migrations each older build had. Those after them begin with
+// `admin_has_no_stored_token`, `create_recount` and `closed_once_counted`.
+table OlderBuild          | step_count: Int {
+  before_admin_token_rule | 16
+  before_recounts         | 21
+  before_blank_rule       | 33
+}
+
+fn OlderBuild.steps(self) -> List<db.Step> { Migrations.steps[..@step_count] }
+
 // An older build let staff issue one.
 test "a stored token for the admin ends with the upgrade, and no other can be stored" {
   older_rows: List<Sql> = [
@@ -234,7 +243,7 @@ test "a stored token for the admin ends with the upgrade, and no other can be st
     "insert into account (name, role, token_hash) values ('Saúl', 'staff', sha256('for Saul'))",
   ]
 
-  test_db.run(main.main, Migrations.steps[..16], inserts: older_rows, () => {
+  test_db.run(main.main, OlderBuild.before_admin_token_rule.steps(), inserts: older_rows, () => {
     expect with_token("Saúl", "for the admin").get("/me").status() == 401
     expect with_token("Saúl", "for Saul").get("/me").text_at("name") == "Saúl"
     expect admin().get("/me").text_at("name") == "admin"
@@ -243,47 +252,58 @@ test "a stored token for the admin ends with the upgrade, and no other can be st
   })
 }
 
-test "a mismatch from before there were recounts can be recounted and closed" {
-  older_rows: List<Sql> = [
-    "insert into site (name) values ('Escuela Juárez')",
-    "insert into booth (site_id, name, elections) values (1, 'Básica', array['president'])",
-    """
-      insert into account (name, role, booth_id, token_hash)
-      values ('Ana', 'official', 1, null), ('Beto', 'official', 1, sha256('for Beto'))
-      """,
-    """
-      with added as (insert into revision values (1, 1, 2))
-      insert into tally values (1, 1, 'president', 750, 412, 338, 411, true)
-      """,
-    "insert into confirmation values (1, 1, 3)",
-  ]
-
-  test_db.run(main.main, Migrations.steps[..21], inserts: older_rows, () => {
-    beto = with_token("Beto", "for Beto")
-    seen = beto.get("/booths/1/report")
-    expect seen.text_at("next_step") == "recount" and seen.json_at("revision.closed") == "null"
-    _ = scene.recount(beto, 1, 1, :found, 411)
-    _ = scene.recount(beto, 1, 1, :handed_out, 412)
-    expect scene.close(beto, 1, 1).status() == 201
-  })
-}
-
-// Upgrades a database whose build had no rule about blank elections or ended recounts. Beto had
-// closed revision 1, with a paper gone and senate at zeros, and then `later_rows` were added.
-fn with_older_closure(later_rows: List<Sql>, scene: fn(StaffedBooth)) {
-  older_rows: List<Sql> = [
+// Upgrades a database from that build. Ana had entered a paper gone for president, and
+// `senate`, and Beto had confirmed that. Then `later_rows` were added.
+fn with_older_basica(
+  build: OlderBuild,
+  senate: Totals,
+  later_rows: List<Sql>,
+  scene: fn(StaffedBooth),
+) {
+  set_up: List<Sql> = [
     "insert into site (name) values ('Escuela Juárez')",
     "insert into booth (site_id, name, elections) values (1, 'Básica', array['president', 'senate'])",
     """
       insert into account (name, role, booth_id, token_hash)
       values ('Ana', 'official', 1, sha256('for Ana')), ('Beto', 'official', 1, sha256('for Beto'))
       """,
+  ]
+
+  older_rows = set_up + confirmed_revision(1, one_gone(), senate) + later_rows
+  test_db.run(main.main, build.steps(), inserts: older_rows, () => {
+    (ana, beto) = (with_token("Ana", "for Ana"), with_token("Beto", "for Beto"))
+    scene(StaffedBooth { site: 1, id: 1, ana, beto })
+  })
+}
+
+// The rows of a revision that Ana entered and Beto confirmed.
+fn confirmed_revision(number: Int, president: Totals, senate: Totals) -> List<Sql> {
+  (p, s) = (president, senate)
+  [
     """
-      with added as (insert into revision values (1, 1, 2))
-      insert into tally
-      values (1, 1, 'president', 750, 412, 338, 411, true), (1, 1, 'senate', 0, 0, 0, 0, true)
+      with added as (insert into revision values (1, {number}, 2))
+      insert into tally values
+        (1, {number}, 'president', {p.received}, {p.handed_out}, {p.canceled}, {p.found}, true),
+        (1, {number}, 'senate', {s.received}, {s.handed_out}, {s.canceled}, {s.found}, true)
       """,
-    "insert into confirmation values (1, 1, 3)",
+    "insert into confirmation values (1, {number}, 3)",
+  ]
+}
+
+test "a mismatch from before there were recounts can be recounted and closed" {
+  with_older_basica(:before_recounts, senate: balanced(), [], booth => {
+    seen = booth.report(booth.beto)
+    expect seen.text_at("next_step") == "recount" and seen.json_at("revision.closed") == "null"
+    _ = scene.recount(booth.beto, 1, 1, :found, 411)
+    _ = scene.recount(booth.beto, 1, 1, :handed_out, 412)
+    expect scene.close(booth.beto, 1, 1).status() == 201
+  })
+}
+
+// Upgrades a database whose build had no rule about blank elections or ended recounts. Beto had
+// closed revision 1, with a paper gone and senate at zeros, and then `later_rows` were added.
+fn with_older_closure(later_rows: List<Sql>, scene: fn(StaffedBooth)) {
+  closing: List<Sql> = [
     """
       insert into recount
       values (1, 1, 1, 'president', 'found', 411, 2), (1, 2, 1, 'president', 'handed_out', 412, 2)
@@ -291,34 +311,20 @@ fn with_older_closure(later_rows: List<Sql>, scene: fn(StaffedBooth)) {
     "insert into closure values (1, 1, 3)",
   ]
 
-  test_db.run(main.main, Migrations.steps[..33], inserts: older_rows + later_rows, () => {
-    scene(StaffedBooth {
-      site: 1,
-      id: 1,
-      ana: with_token("Ana", "for Ana"),
-      beto: with_token("Beto", "for Beto"),
-    })
-  })
+  with_older_basica(:before_blank_rule, senate: zeros(), closing + later_rows, scene)
 }
 
 test "a revision that was closed with a blank election stays closed, and a new one can't be" {
   with_older_closure([], booth => {
     booth.expect_status("closed_with_gap")
-    booth.revise(2, one_gone(), senate: scene.zeros())
+    booth.revise(2, one_gone(), senate: zeros())
     booth.expect_status("awaiting_totals")
     expect scene.close(booth.beto, 1, 2).status() == 409
   })
 }
 
 test "a total that was changed against its recount is disputed after the upgrade" {
-  paper_turned_up: List<Sql> = [
-    """
-      with added as (insert into revision values (1, 2, 2))
-      insert into tally select 1, 2, unnest(array['president', 'senate']), 750, 412, 338, 412, true
-      """,
-    "insert into confirmation values (1, 2, 3)",
-  ]
-
+  paper_turned_up = confirmed_revision(2, balanced(), balanced())
   with_older_closure(paper_turned_up, booth => {
     booth.expect_status("disputed")
     expect booth.ana.get("/me").status() == 200 and booth.beto.get("/me").status() == 200

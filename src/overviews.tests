@@ -151,31 +151,20 @@ test "every account gets the same overview, and reading it changes nothing" {
   })
 }
 
-fn is_holding_up(edit tx: db.Tx) -> Bool {
-  tx.one<Int>("""
-    select 1 from pg_locks where not granted and pg_backend_pid() = any(pg_blocking_pids(pid)) limit 1
-    """)
-    is not none
-}
-
 // Locks a table until a reader is waiting for it, and then saves a confirmed revision with a
 // disputed pile at Básica, a closure at Contigua and a third booth.
 fn change_behind(lock: sql.Statement) {
-  with db.Pool = db.new_pool(), db.Db = test_db.of_scene() {
-    db.transaction(tx => {
-      _ = tx.execute_and_count(lock)
-      while not is_holding_up(edit tx) {}
-      tx.execute("insert into revision values (1, 2, 2)")
-      tx.execute("""
-        insert into tally
-        select 1, 2, unnest(array['president', 'senate']), 750, 412, 338, 410, true
-        """)
-      tx.execute("insert into confirmation values (1, 2, 3)")
-      tx.execute("insert into recount values (1, 3, 2, 'senate', 'found', 412, 2)")
-      tx.execute("insert into closure values (2, 1, 5)")
-      tx.execute("insert into booth (site_id, name, elections) values (1, 'Otra', array['mayor'])")
-    })
-  }
+  scene.run_sql(
+    [
+      "insert into revision values (1, 2, 2)",
+      "insert into tally select 1, 2, unnest(array['president', 'senate']), 750, 412, 338, 410, true",
+      "insert into confirmation values (1, 2, 3)",
+      "insert into recount values (1, 3, 2, 'senate', 'found', 412, 2)",
+      "insert into closure values (2, 1, 5)",
+      "insert into booth (site_id, name, elections) values (1, 'Otra', array['mayor'])",
+    ],
+    lock,
+  )
 }
 
 // Requests that merely race seldom save anything between two of an overview's statements.

@@ -85,11 +85,9 @@ test "an official's 1,001st recount is refused, even on a new revision, but not 
   with_server(() => {
     StaffedBooth { id, ana, beto, .. } = new_basica()
     _ = enter(ana, id, 0, sheet())
-    with db.Pool = db.new_pool(), db.Db = test_db.of_scene() {
-      db.transaction(tx => tx.execute("""
-        insert into recount select 1, generate_series(1, 999), 1, 'senate', 'found', 412, 2
-        """))
-    }
+    scene.run_sql([
+      "insert into recount select 1, generate_series(1, 999), 1, 'senate', 'found', 412, 2",
+    ])
 
     expect recount(ana, id, 1, :found, 412).status() == 201
     expect enter(ana, id, 1, sheet()).status() == 201

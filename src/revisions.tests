@@ -87,16 +87,16 @@ test "of two officials who enter totals at once, one is told of the other's" {
 
 // Gives booth 1 that many more revisions by one official, faster than requests would.
 fn add_history(official_id: Int, count: Int) {
-  with db.Pool = db.new_pool(), db.Db = test_db.of_scene() {
-    db.transaction(tx => tx.execute("""
+  scene.run_sql([
+    """
       with added as (
         insert into revision
         select 1, (select count(*) from revision) + step, {official_id}
         from generate_series(1, {count}) step returning number)
       insert into tally
       select 1, number, unnest(array['president', 'senate']), 750, 0, 0, 0, true from added
-      """))
-  }
+      """,
+  ])
 }
 
 test "whatever colleagues have entered, an official is refused only for their own 1,000" {

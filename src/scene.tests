@@ -1,6 +1,7 @@
 // Helpers for the tests that run the real server, beside an empty database.
 import json
 import keys { FakeKeys }
+import sql
 import server/db { Schema }
 import server/scenarios { Reply, TestClient, as_user }
 import server/test_db
@@ -162,4 +163,26 @@ pub fn listing(piles: List<Pile>) -> Text {
 pub fn advised(report: Reply) -> Text {
   (first, next) = (report.json_at("recount_first"), report.json_at("recount_next"))
   if first == "null" { next } else if next == "[]" { "[{first}]" } else { "[{first},{next[1..]}" }
+}
+
+// Runs the statements in one transaction on the scene's database, behind the server's back. With a
+// `lock`, it takes that first, and goes on once a request is waiting for it.
+pub fn run_sql(statements: [sql.Statement], lock: sql.Statement? = none) {
+  with db.Pool = db.new_pool(), db.Db = test_db.of_scene() {
+    db.transaction(tx => {
+      if lock is some(statement) {
+        _ = tx.execute_and_count(statement)
+        while not is_holding_up(edit tx) {}
+      }
+
+      for statement in statements { tx.execute(statement) }
+    })
+  }
+}
+
+fn is_holding_up(edit tx: db.Tx) -> Bool {
+  tx.one<Int>("""
+    select 1 from pg_locks where not granted and pg_backend_pid() = any(pg_blocking_pids(pid)) limit 1
+    """)
+    is not none
 }
