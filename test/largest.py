@@ -1,46 +1,15 @@
 #!/usr/bin/env python3
 """Runs the built server on the largest site that it allows, with many booths writing at once."""
-import json
-import os
-import secrets
-import subprocess
 import time
-import urllib.error
-import urllib.request
 from concurrent.futures import ThreadPoolExecutor
 
-ADMIN = secrets.token_hex(16)
+from harness import ADMIN, call, running_server
+
 ELECTIONS = [f"{i:_>40}" for i in range(20)]
 BOOTHS = 100
 MAX_REVISIONS = 1000
 MAX_RECOUNTS = 1000
 PILES = ["received", "handed_out", "canceled", "found"]
-
-
-def call(token, path, body=None, status=None):
-    """Sends a GET, or a POST if there's a body, and returns the JSON of the expected reply."""
-    request = urllib.request.Request(
-        os.environ["URL"] + path,
-        data=None if body is None else json.dumps(body).encode(),
-        headers={"authorization": f"Bearer {token}", "content-type": "application/json"},
-    )
-    try:
-        reply = urllib.request.urlopen(request, timeout=60)
-    except urllib.error.HTTPError as refusal:
-        reply = refusal
-    text = reply.read()
-    assert reply.status == (status or (200 if body is None else 201)), (path, reply.status, text)
-    return json.loads(text)
-
-
-def wait_until_up(server):
-    for _ in range(600):
-        assert server.poll() is None, "the server stopped"
-        try:
-            return urllib.request.urlopen(os.environ["URL"] + "/healthz", timeout=5)
-        except OSError:
-            time.sleep(0.1)
-    raise AssertionError("the server didn't start")
 
 
 def add_booth(site, number):
@@ -194,11 +163,7 @@ def check_all_closed(site):
 
 
 def main():
-    with open("server.log", "w") as log:
-        settings = {**os.environ, "ADMIN_TOKEN": ADMIN}
-        server = subprocess.Popen([os.environ["PROGRAM"]], env=settings, stderr=log)
-    try:
-        wait_until_up(server)
+    with running_server():
         site = call(ADMIN, "/sites", {"name": "Escuela Juárez"})["id"]
         booths = [add_booth(site, number) for number in range(BOOTHS)]
         check_full_site(booths)
@@ -210,9 +175,6 @@ def main():
         check_oldest_recounts_stand(path, tokens)
         check_all_closed(site)
         check_most_missing()
-    finally:
-        server.terminate()
-        server.wait()
 
 
 main()

@@ -1,61 +1,15 @@
 #!/usr/bin/env python3
 """Backs up the built server's database, and restores it, by the commands in README.md."""
-import json
-import os
 import re
-import secrets
 import subprocess
-import time
-import urllib.error
-import urllib.request
-from contextlib import contextmanager
 from pathlib import Path
 
-ADMIN = secrets.token_hex(16)
+from harness import ADMIN, call, running_server, send
+
 README = (Path(__file__).parent.parent / "README.md").read_text(encoding="utf-8")
 STEPS = README.split("## Backing up and restoring")[1].split("\n## ")[0]
 BACK_UP, RESTORE = re.findall(r"```sh\n(.*?)```", STEPS, re.DOTALL)
 issued = []
-
-
-def send(token, path, body=None):
-    """Sends a GET, or a POST if there's a body."""
-    request = urllib.request.Request(
-        os.environ["URL"] + path,
-        data=None if body is None else json.dumps(body).encode(),
-        headers={"authorization": f"Bearer {token}", "content-type": "application/json"},
-    )
-    try:
-        return urllib.request.urlopen(request, timeout=60)
-    except urllib.error.HTTPError as refusal:
-        return refusal
-
-
-def call(token, path, body=None):
-    """Returns the JSON of a request that has to succeed."""
-    reply = send(token, path, body)
-    text = reply.read()
-    assert reply.status == (200 if body is None else 201), (path, reply.status, text)
-    return json.loads(text)
-
-
-@contextmanager
-def running_server():
-    with open("server.log", "a") as log:
-        settings = {**os.environ, "ADMIN_TOKEN": ADMIN}
-        server = subprocess.Popen([os.environ["PROGRAM"]], env=settings, stderr=log)
-    try:
-        for _ in range(600):
-            assert server.poll() is None, "the server stopped"
-            try:
-                urllib.request.urlopen(os.environ["URL"] + "/healthz", timeout=5)
-                break
-            except OSError:
-                time.sleep(0.1)
-        yield
-    finally:
-        server.terminate()
-        server.wait()
 
 
 def run(commands):
