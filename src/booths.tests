@@ -33,6 +33,22 @@ test "a booth needs a site, a name of its own and distinct elections" {
   })
 }
 
+test "an election's code has up to 40 letters" {
+  with_server(() => {
+    site = add_site()
+    expect post_booth(site, "Básica", ["e".repeat(41)]).status() == 400
+    expect post_booth(site, "Básica", ["e".repeat(40)]).status() == 201
+  })
+}
+
+test "a site's 101st booth is refused" {
+  with_server(() => {
+    site = add_site()
+    for i in 1..=100 { expect post_booth(site, "{i}", ["senate"]).status() == 201 }
+    expect scene.refusal(post_booth(site, "101", ["senate"])) == "409 site_full"
+  })
+}
+
 test "of two booths that are added at once, only one gets a site's last place" {
   with_server(() => {
     site = add_site()

@@ -3,10 +3,10 @@ import tasks
 import server/scenarios { anonymous }
 import server/test_db
 import ./accounts
-import ./papers { Pile, totals }
+import ./papers { Pile, sorted, totals }
 import ./scene {
   StaffedBooth, add_observer, add_official, add_staff, admin, advised, balanced, basica, confirm,
-  enter, listing, one_gone, ready_to_close, recount, sheet, with_server,
+  enter, listing, one_gone, ready_to_close, recount, refusal, sheet, with_server,
 }
 
 with scenarios
@@ -212,6 +212,54 @@ test "a closure is by one of the booth's officials, of its latest revision, and 
 
     expect test_db.rows("select 1 from closure").is_empty()
     expect beto.post(path, `{}`).status() == 201
+  })
+}
+
+// ## Which refusal comes first
+
+test "a signer is told that a revision is their own, then that it's replaced, then that it's signed" {
+  with_server(() => {
+    booth = ready_to_close()
+    StaffedBooth { id, ana, beto, .. } = booth
+    expect scene.close(beto, id, 1).status() == 201
+    for own in [confirm(ana, id, 1), scene.close(ana, id, 1)] {
+      expect refusal(own) == "403 own_revision"
+    }
+
+    expect refusal(confirm(beto, id, 1)) == "409 already_confirmed"
+
+    expect enter(ana, id, 1, sheet(one_gone())).status() == 201
+    for (own, verb) in [(confirm(ana, id, 1), "confirm"), (scene.close(ana, id, 1), "close")] {
+      expect refusal(own) == "403 own_revision"
+      expect own.contains("a second official has to {verb} what you entered")
+    }
+
+    for late in [
+      confirm(beto, id, 1),
+      scene.close(beto, id, 1),
+      recount(beto, id, 1, :found, 411),
+    ] {
+      expect refusal(late) == "409 not_latest"
+    }
+  })
+}
+
+test "a bad body is refused before its revision is looked at" {
+  with_server(() => {
+    booth = basica(balanced())
+    booth.revise(2, balanced())
+    StaffedBooth { id, ana, .. } = booth
+    for number in [1, 9] {
+      for signing in ["confirmation", "closure"] {
+        refused = ana.post("/booths/{id}/revisions/{number}/{signing}", `{"found":411}`)
+        expect refusal(refused) == "400 not_empty"
+        expect refused.contains("a {signing}'s body has to be empty")
+      }
+
+      expect refusal(recount(ana, id, number, :found, 411, "mayor")) == "400 election"
+    }
+
+    expect refusal(enter(ana, id, 0, [sorted("president", balanced())])) == "400 elections"
   })
 }
 

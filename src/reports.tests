@@ -4,7 +4,7 @@ import server/test_db
 import ./papers { Pile, sorted, totals, unsorted }
 import ./scene {
   StaffedBooth, add_observer, add_official, add_site, admin, advised, balanced, basica, confirm,
-  enter, listing, new_basica, one_gone, recount, sheet, with_server,
+  enter, listing, new_basica, one_gone, recount, sheet, with_server, zeros,
 }
 
 with scenarios
@@ -63,6 +63,15 @@ test "swapped digits are suggested, and no count changes" {
   })
 }
 
+test "received and handed out may be in each other's places" {
+  with_server(() => {
+    seen = basica(totals(412, 750, 338, 412)).report()
+    expect seen.int_at("explanations.size") == 1
+    expect seen.text_at("explanations.0.kind") == "swapped_totals"
+    expect advised(seen) == listing([:received, :handed_out, :found, :canceled])
+  })
+}
+
 test "strays are looked for in the latest totals of the same site's booths" {
   with_server(() => {
     ours = new_basica()
@@ -91,7 +100,7 @@ test "strays are looked for in the latest totals of the same site's booths" {
 
 test "an election that's left at zeros awaits its totals, until `received` is recounted as 0" {
   with_server(() => {
-    booth = basica(balanced(), senate: scene.zeros())
+    booth = basica(balanced(), senate: zeros())
     booth.expect_status("awaiting_totals")
     listed = booth.overview()
     expect listed.int_at("booths.0.revision") == 1
@@ -101,6 +110,55 @@ test "an election that's left at zeros awaits its totals, until `received` is re
     booth.expect_status("awaiting_totals")
     _ = recount(booth.beto, booth.id, 1, :received, 0, "senate")
     booth.expect_status("accounted_for")
+  })
+}
+
+test "each blank election needs its own recount of `received`, or else its totals" {
+  with_server(() => {
+    booth = basica(zeros(), senate: zeros())
+    _ = recount(booth.ana, booth.id, 1, :received, 0)
+    booth.expect_status("awaiting_totals")
+    _ = recount(booth.ana, booth.id, 1, :received, 750, "senate")
+    booth.expect_status("awaiting_totals")
+    expect booth.report().json_at("disputed") == listing([:received], "senate")
+
+    booth.revise(2, zeros())
+    booth.expect_status("accounted_for")
+    seen = booth.report()
+    expect seen.json_at("settled") == listing([:received]) and seen.json_at("disputed") == "[]"
+  })
+}
+
+test "an election that goes back to zeros is blank again" {
+  with_server(() => {
+    booth = basica(balanced(), senate: zeros())
+    _ = recount(booth.ana, booth.id, 1, :received, 0, "senate")
+    booth.expect_status("accounted_for")
+    booth.revise(2, balanced())
+    booth.expect_status("disputed")
+
+    booth.revise(3, balanced(), senate: zeros())
+    booth.expect_status("awaiting_totals")
+    seen = booth.report()
+    expect seen.json_at("settled") == "[]" and seen.json_at("disputed") == "[]"
+  })
+}
+
+test "a booth that awaits its totals still shares a stray with its neighbor" {
+  with_server(() => {
+    ours = basica(totals(750, 412, 338, 410), senate: zeros())
+    next = ours.add_neighbor()
+    next.revise(1, totals(750, 400, 350, 402))
+    for seen in [ours.report(), next.report()] {
+      expect seen.int_at("explanations.size") == 1
+      expect seen.text_at("explanations.0.message")
+        == "2 papers for president from Básica may have been dropped in the president box of Contigua."
+    }
+
+    listed = ours.overview()
+    expect listed.text_at("booths.0.status") == "awaiting_totals"
+    expect listed.text_at("booths.1.status") == "mismatch"
+    expect listed.int_at("booths.0.missing") == 2 and listed.int_at("booths.1.extra") == 2
   })
 }
 

@@ -154,9 +154,12 @@ pub fn StaffedBooth.expect_status(self, status: Str, next_step: Str? = none) {
   }
 }
 
-// A report's JSON for these piles of president's.
-pub fn listing(piles: List<Pile>) -> Text {
-  json.encode(piles.map(pile => papers.ElectionPile { election: "president", pile }))
+// A refusal's status and code, as in "409 not_latest".
+pub fn refusal(reply: Reply) -> Text { "{reply.status()} {reply.text_at("code")}" }
+
+// A report's JSON for these piles of one election's.
+pub fn listing(piles: List<Pile>, election: Election = "president") -> Text {
+  json.encode(piles.map(pile => papers.ElectionPile { election, pile }))
 }
 
 // The piles that a report advises recounting, in order, as `listing` writes them.
