@@ -69,24 +69,22 @@ fn summary_of(booth: Booth, latest: Revision?, recounted: Recounted) -> Summary 
   }
 
   claim if latest is some(shown) {
-    entered = shown.tallies.map(tested => tested.tally.value)
     result.revision == shown.number
-      and result.missing == papers.missing(entered)
-      and result.extra == papers.extra(entered)
+      and result.missing == papers.missing(shown.tallies)
+      and result.extra == papers.extra(shown.tallies)
   }
 
   // A booth that's shown as done never has a paper missing, or one too many.
   claim if result.status is :accounted_for { result.missing == 0 and result.extra == 0 }
 
   (current, next_step) = reports.progress(booth, latest, recounted)
-  tallies = latest.map(shown => shown.tallies.map(tested => tested.tally.value))
   Summary {
     id: booth.id,
     name: booth.name,
     revision: latest?.number,
     status: current,
     next_step,
-    missing: tallies.map(each => papers.missing(each)),
-    extra: tallies.map(each => papers.extra(each)),
+    missing: latest.map(shown => papers.missing(shown.tallies)),
+    extra: latest.map(shown => papers.extra(shown.tallies)),
   }
 }

@@ -11,7 +11,7 @@ import ./explanations { BallotBox, Explanation }
 import ./papers { ElectionPile, Pile, Tally, adds_up }
 import ./piles { Recounted }
 import ./recounts
-import ./revisions { Revision }
+import ./revisions { Revision, RevisionView }
 import ./status { NextStep, Status }
 
 pub fn add_routes(edit router: http.Router<Login>) {
@@ -29,7 +29,7 @@ data Report {
   settled: List<ElectionPile>,
   disputed: List<ElectionPile>,
   explanations: List<Suggestion>,
-  revision: Revision?,
+  revision: RevisionView?,
 }
 
 Report is Json { writes_null = true }
@@ -59,7 +59,7 @@ fn report_of(
   recounted: Recounted,
   nearby: [BallotBox],
 ) -> Report {
-  claim result.booth == booth and result.revision == revision
+  claim result.booth == booth and result.revision == revision.map(shown => shown.view())
   claim (result.status is :closed_with_gap)
     == (revision is some(shown) and not all_add_up(shown) and shown.closed is not none)
   claim (result.status is :awaiting_totals)
@@ -192,7 +192,7 @@ fn report_of(
       message: each.message(),
       explanation: Flat(each),
     }),
-    revision,
+    revision: revision.map(shown => shown.view()),
   }
 }
 
@@ -227,7 +227,7 @@ fn boxes_in(booth: Booth, revision: Revision?) -> List<BallotBox> {
   claim if revision is none { result.size == 0 }
   claim if revision is some(shown) {
     result.size == shown.tallies.size and every at, box in result {
-      box.tally == shown.tallies[at].tally.value
+      box.tally == shown.tallies[at]
         and box.revision == shown.number
         and box.booth_id == booth.id.value
         and box.booth_name == booth.name
@@ -235,39 +235,36 @@ fn boxes_in(booth: Booth, revision: Revision?) -> List<BallotBox> {
   }
 
   shown = revision else return []
-  shown.tallies.map(tested => BallotBox {
+  shown.tallies.map(tally => BallotBox {
     booth_id: booth.id.value,
     booth_name: booth.name,
     revision: shown.number,
-    tally: tested.tally.value,
+    tally,
   })
 }
 
 spec fn has_totals(shown: Revision, recounted: Recounted) -> Bool {
-  shown.tallies.size > 0
-    and every tested in shown.tallies { not piles.is_blank(tested.tally.value, recounted) }
+  shown.tallies.size > 0 and every tally in shown.tallies { not piles.is_blank(tally, recounted) }
 }
 
 spec fn all_add_up(shown: Revision) -> Bool {
-  every tested in shown.tallies { adds_up(tested.tally.value.totals) }
+  every tally in shown.tallies { adds_up(tally.totals) }
 }
 
 spec fn all_sorted(shown: Revision) -> Bool {
-  every tested in shown.tallies { tested.tally.value.is_sorted }
+  every tally in shown.tallies { tally.is_sorted }
 }
 
 // Each election has papers to show, or an official has checked that it got none.
 spec fn all_counted(shown: Revision, recounted: Recounted) -> Bool {
-  every tested in shown.tallies {
-    tally = tested.tally.value
+  every tally in shown.tallies {
     (any pile: Pile { tally.totals.count(pile) > 0 })
       or piles.is_settled(tally, :received, recounted)
   }
 }
 
 spec fn agrees_with(shown: Revision, recounted: Recounted) -> Bool {
-  every tested in shown.tallies {
-    tally = tested.tally.value
+  every tally in shown.tallies {
     every of, latest in recounted {
       if of.election == tally.election { latest.count == tally.totals.count(of.pile) }
     }
@@ -275,18 +272,16 @@ spec fn agrees_with(shown: Revision, recounted: Recounted) -> Bool {
 }
 
 spec fn has_dispute(shown: Revision, recounted: Recounted) -> Bool {
-  any tested in shown.tallies {
-    any pile: Pile { piles.is_disputed(tested.tally.value, pile, recounted) }
+  any tally in shown.tallies {
+    any pile: Pile { piles.is_disputed(tally, pile, recounted) }
   }
 }
 
 // Every pile in a balance that's off is settled.
 spec fn is_gap_settled(shown: Revision, recounted: Recounted) -> Bool {
-  every tested in shown.tallies {
+  every tally in shown.tallies {
     every pile: Pile {
-      if advice.is_in_doubt(tested.tally.value.totals, pile) {
-        piles.is_settled(tested.tally.value, pile, recounted)
-      }
+      if advice.is_in_doubt(tally.totals, pile) { piles.is_settled(tally, pile, recounted) }
     }
   }
 }
@@ -301,9 +296,7 @@ proof fn lists_agree(
   disputed: [ElectionPile],
 ) {
   require own.size == shown.tallies.size and tallies.size == own.size
-  require every at, box in own {
-    box.tally == shown.tallies[at].tally.value and box.tally == tallies[at]
-  }
+  require every at, box in own { box.tally == shown.tallies[at] and box.tally == tallies[at] }
 
   require every each: ElectionPile {
     settled.has(each) == any tally in tallies {
@@ -333,7 +326,7 @@ spec fn step_for(shown: Revision, recounted: Recounted) -> NextStep {
 
 // The recount is of an election that doesn't balance in that revision.
 spec fn is_of_mismatch(recount: ElectionPile, revision: Revision?) -> Bool {
-  revision is some(shown) and any tested in shown.tallies {
-    tested.tally.value.election == recount.election and not adds_up(tested.tally.value.totals)
+  revision is some(shown) and any tally in shown.tallies {
+    tally.election == recount.election and not adds_up(tally.totals)
   }
 }

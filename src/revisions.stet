@@ -24,18 +24,14 @@ pub fn add_routes(edit router: http.Router<Login>) {
 
 pub data Signature is Json, Row { official_id: Int, name: Text, at: Moment }
 
-pub data TestedTally is Json { tally: Flat<Tally>, stock_gap: Int, box_gap: Int }
-
+// Its tallies are in the booth's order of elections.
 pub data Revision {
   number: Int,
   entered: Signature,
   confirmed: Signature?,
   closed: Signature?,
-  is_balanced: Bool,
-  tallies: List<TestedTally>,
+  tallies: List<Tally>,
 }
-
-pub Revision is Json { writes_null = true }
 
 // Who entered, confirmed or closed that booth's revision with this number.
 data Signed is Row { booth_id: Int, number: Int, by: Signature }
@@ -52,32 +48,12 @@ fn entries() -> sql.Rows<Signed> {
     """
 }
 
-fn test_tally(tally: Tally) -> TestedTally {
-  totals = tally.totals
-  TestedTally { tally: Flat(tally), stock_gap: totals.stock_gap(), box_gap: totals.box_gap() }
-}
-
-// What a revision says of its balances is true of the totals that it shows.
-spec fn is_truly_tested(revision: Revision) -> Bool {
-  revision.is_balanced
-      == (every tested in revision.tallies { papers.adds_up(tested.tally.value.totals) })
-    and every tested in revision.tallies {
-      totals = tested.tally.value.totals
-      totals.received + tested.stock_gap == totals.handed_out + totals.canceled
-        and totals.handed_out + tested.box_gap == totals.found
-    }
-}
-
 // A condition on `booth_id` and `revision`.
 type Which {}
 
 // Returns the revisions that these entries made, with their tallies in the booth's order. `which`
 // has to pick out those revisions' rows.
 fn load(edit tx: Tx, wanted: [Signed], which: sql.Fragment<Which>) -> List<Revision> {
-  claim if succeeds {
-    every revision in result { is_truly_tested(revision) }
-  }
-
   rows = tx.all<TallyRow>("""
     select tally.* from {access.tallies()} join {access.booths()} on booth.id = booth_id
     where {which}
@@ -97,14 +73,12 @@ fn load(edit tx: Tx, wanted: [Signed], which: sql.Fragment<Which>) -> List<Revis
   wanted.map(entry => {
     (booth_id, number) = (entry.booth_id, entry.number)
     own = rows.filter(row => row.booth_id == booth_id and row.revision == number)
-    tallies = own.map(row => row.tally)
     Revision {
       number,
       entered: entry.by,
       confirmed: confirmations.first_where(signed => signed.is_of(booth_id, number))?.by,
       closed: closures.first_where(signed => signed.is_of(booth_id, number))?.by,
-      is_balanced: papers.all_balance(tallies),
-      tallies: tallies.map(test_tally),
+      tallies: own.map(row => row.tally),
     }
   })
 }
@@ -145,19 +119,61 @@ pub fn latest_number(edit tx: Tx, booth_id: Int) -> Int {
     else 0
 }
 
+// ## Showing
+
+data TallyView is Json { tally: Flat<Tally>, stock_gap: Int, box_gap: Int }
+
+// A revision as a reply has it, with its balances worked out.
+pub type RevisionView {
+  number: Int,
+  entered: Signature,
+  confirmed: Signature?,
+  closed: Signature?,
+  is_balanced: Bool,
+  tallies: List<TallyView>,
+}
+
+pub RevisionView is Json { writes_null = true }
+
+pub fn Revision.view(self) -> RevisionView {
+  claim (result.number, result.entered, result.confirmed, result.closed)
+    == (@number, @entered, @confirmed, @closed)
+  claim result.is_balanced == every tally in @tallies { papers.adds_up(tally.totals) }
+  claim result.tallies.size == @tallies.size and every at, shown in result.tallies {
+    totals = @tallies[at].totals
+    shown.tally.value == @tallies[at]
+      and totals.received + shown.stock_gap == totals.handed_out + totals.canceled
+      and totals.handed_out + shown.box_gap == totals.found
+  }
+
+  RevisionView {
+    number: @number,
+    entered: @entered,
+    confirmed: @confirmed,
+    closed: @closed,
+    is_balanced: papers.all_balance(@tallies),
+    tallies: @tallies.map(tally => TallyView {
+      tally: Flat(tally),
+      stock_gap: tally.totals.stock_gap(),
+      box_gap: tally.totals.box_gap(),
+    }),
+  }
+}
+
 fn list_revisions(
   _: SignedIn<Login>,
   edit tx: Tx,
   booth_id: Int,
   paging: Paging,
-) -> Page<Revision> {
+) -> Page<RevisionView> {
   _ = booths.find(edit tx, booth_id)
   page = tx.page<Signed>(entries().where("booth_id = {booth_id}"), "number", paging.page())
-  Page { items: load_at_booth(edit tx, booth_id, page.items), next: page.next }
+  listed = load_at_booth(edit tx, booth_id, page.items)
+  Page { items: listed.map(revision => revision.view()), next: page.next }
 }
 
-fn show_revision(_: SignedIn<Login>, edit tx: Tx, booth_id: Int, number: Int) -> Revision {
-  error.found(find(edit tx, booth_id, number))
+fn show_revision(_: SignedIn<Login>, edit tx: Tx, booth_id: Int, number: Int) -> RevisionView {
+  error.found(find(edit tx, booth_id, number)).view()
 }
 
 // ## Entering and confirming
@@ -236,6 +252,6 @@ pub fn already_closed() -> error.Error {
   error.conflict("that revision is already closed", code: "already_closed")
 }
 
-pub fn show_saved(official: Official, edit tx: Tx, number: Int) -> Created<Revision>? {
-  Created(row.required(find(edit tx, official.booth_id, number)))
+pub fn show_saved(official: Official, edit tx: Tx, number: Int) -> Created<RevisionView>? {
+  Created(row.required(find(edit tx, official.booth_id, number)).view())
 }
