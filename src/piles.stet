@@ -1,12 +1,14 @@
 // What recounts say of a booth's piles. A pile is disputed whenever its latest recount differs from
 // its total. It's settled if they agree, and that recount still stands.
-import ./papers { Count, ElectionPile, Pile, Tally, Totals }
+import ./papers { Count, ElectionPile, Pile, Tally }
 
 // A recount `stands` until a revision changes what was counted.
 pub data LatestRecount { count: Count, stands: Bool }
 
 // Each pile that has ever been recounted.
 pub type Recounted = Map<ElectionPile, LatestRecount>
+
+// ## What the words mean, for claims
 
 pub spec fn is_settled(tally: Tally, pile: Pile, recounted: Recounted) -> Bool {
   recounted.get(ElectionPile { election: tally.election, pile }) is some(latest)
@@ -25,13 +27,27 @@ pub spec fn is_blank(tally: Tally, recounted: Recounted) -> Bool {
     and not is_settled(tally, :received, recounted)
 }
 
+// ## Working them out
+
+fn latest_of(recounted: Recounted, tally: Tally, pile: Pile) -> LatestRecount? {
+  recounted.get(ElectionPile { election: tally.election, pile })
+}
+
+pub fn settles(recounted: Recounted, tally: Tally, pile: Pile) -> Bool {
+  latest = latest_of(recounted, tally, pile) else return false
+  latest.stands and latest.count == tally.totals.count(pile)
+}
+
+fn disputes(recounted: Recounted, tally: Tally, pile: Pile) -> Bool {
+  latest = latest_of(recounted, tally, pile) else return false
+  latest.count != tally.totals.count(pile)
+}
+
 pub fn has_blank(tallies: [Tally], recounted: Recounted) -> Bool {
   claim result == any tally in tallies { is_blank(tally, recounted) }
 
   tallies.any(tally => {
-    tally.totals == Totals { received: 0, handed_out: 0, canceled: 0, found: 0 }
-      and recounted.get(ElectionPile { election: tally.election, pile: :received })
-        != LatestRecount { count: 0, stands: true }
+    Pile.all.all(pile => tally.totals.count(pile) == 0) and not settles(recounted, tally, :received)
   })
 }
 
@@ -42,7 +58,7 @@ pub fn settled(tallies: [Tally], recounted: Recounted) -> List<ElectionPile> {
     }
   }
 
-  piles_where(tallies, recounted, (latest, total) => latest.stands and latest.count == total)
+  piles_where(tallies, (tally, pile) => settles(recounted, tally, pile))
 }
 
 pub fn disputed(tallies: [Tally], recounted: Recounted) -> List<ElectionPile> {
@@ -52,18 +68,12 @@ pub fn disputed(tallies: [Tally], recounted: Recounted) -> List<ElectionPile> {
     }
   }
 
-  piles_where(tallies, recounted, (latest, total) => latest.count != total)
+  piles_where(tallies, (tally, pile) => disputes(recounted, tally, pile))
 }
 
-// The recounted piles whose latest recount and total pass the test, in the order of `tallies`, and
-// then of `Pile`.
-fn piles_where(
-  tallies: [Tally],
-  recounted: Recounted,
-  passes: fn(LatestRecount, Count) -> Bool,
-) -> List<ElectionPile> {
+// The piles that pass the test, in the order of `tallies`, and then of `Pile`.
+fn piles_where(tallies: [Tally], passes: fn(Tally, Pile) -> Bool) -> List<ElectionPile> {
   tallies.flat_map(tally => Pile.all.filter_map(pile => {
-    each = ElectionPile { election: tally.election, pile }
-    if passes(try recounted.get(each), tally.totals.count(pile)) { each } else { none }
+    if passes(tally, pile) { ElectionPile { election: tally.election, pile } } else { none }
   }))
 }
