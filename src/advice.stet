@@ -238,7 +238,7 @@ fn piles_behind(explanation: Explanation) -> List<(BallotBox, Pile)> {
 fn widest_gap(totals: Totals) -> Int { max(totals.stock_gap().abs(), totals.box_gap().abs()) }
 
 // The piles in each balance that's off, with the likeliest first.
-fn suspects(totals: Totals) -> List<Pile> {
+pub fn suspects(totals: Totals) -> List<Pile> {
   claim result.is_empty() == adds_up(totals)
   claim every pile: Pile { result.has(pile) == is_in_doubt(totals, pile) }
   claim if result.size > 0 { is_likeliest(totals, result[0]) }

@@ -4,10 +4,9 @@ import server/db { Tx }
 import server/http
 import server/verbs { Verbs }
 import ./access { Login, Official }
-import ./booths
 import ./recounts
-import ./reports
 import ./revisions { Saved }
+import ./status
 
 pub fn add_routes(edit router: http.Router<Login>) {
   router.change_then(
@@ -27,8 +26,7 @@ fn close(official: Official, edit tx: Tx, number: Int, body: http.Body) -> Saved
 
   if number != revisions.latest_number(edit tx, booth_id) { fail revisions.not_latest() }
   if revision.closed is not none { fail revisions.already_closed() }
-  booth = booths.find(edit tx, booth_id)
-  if not reports.can_close(booth, revision, recounts.latest(edit tx, booth_id)) {
+  if not status.can_close(revision, recounts.latest(edit tx, booth_id)) {
     fail error.conflict("the booth's next step isn't to close", code: "not_ready")
   }
 

@@ -215,7 +215,7 @@ pub Migrations is db.Schema {
     ),
 
     // Each pile's standing recount equals its total, and only a pile whose balances hold may have
-    // none. This checks `recounts.latest` and `reports.can_close`, so it shares nothing with
+    // none. This checks `recounts.latest` and `status.can_close`, so it shares nothing with
     // them.
     db_rules.on_insert(
       "closed_once_settled",

@@ -10,7 +10,6 @@ import ./booths { Booth }
 import ./papers
 import ./piles { Recounted }
 import ./recounts
-import ./reports
 import ./revisions { Revision }
 import ./sites { Site }
 import ./status { NextStep, Status }
@@ -63,7 +62,7 @@ fn overview_of(site: Site, summaries: [Summary]) -> Overview {
 
 fn summary_of(booth: Booth, latest: Revision?, recounted: Recounted) -> Summary {
   claim result.id == booth.id and result.name == booth.name
-  claim (result.status, result.next_step) == reports.progress(booth, latest, recounted)
+  claim (result.status, result.next_step) == status.progress(latest, recounted)
   claim if latest is none {
     result.revision is none and result.missing is none and result.extra is none
   }
@@ -77,7 +76,7 @@ fn summary_of(booth: Booth, latest: Revision?, recounted: Recounted) -> Summary 
   // A booth that's shown as done never has a paper missing, or one too many.
   claim if result.status is :accounted_for { result.missing == 0 and result.extra == 0 }
 
-  (current, next_step) = reports.progress(booth, latest, recounted)
+  (current, next_step) = status.progress(latest, recounted)
   Summary {
     id: booth.id,
     name: booth.name,

@@ -51,6 +51,14 @@ pub fn has_blank(tallies: [Tally], recounted: Recounted) -> Bool {
   })
 }
 
+pub fn has_dispute(tallies: [Tally], recounted: Recounted) -> Bool {
+  claim result == any tally in tallies {
+    any pile: Pile { is_disputed(tally, pile, recounted) }
+  }
+
+  tallies.any(tally => Pile.all.any(pile => disputes(recounted, tally, pile)))
+}
+
 pub fn settled(tallies: [Tally], recounted: Recounted) -> List<ElectionPile> {
   claim every each: ElectionPile {
     result.has(each) == any tally in tallies {

@@ -8,7 +8,7 @@ import ./access { Login }
 import ./advice
 import ./booths { Booth }
 import ./explanations { BallotBox, Explanation }
-import ./papers { ElectionPile, Pile, Tally, adds_up }
+import ./papers { ElectionPile, adds_up }
 import ./piles { Recounted }
 import ./recounts
 import ./revisions { Revision, RevisionView }
@@ -60,56 +60,20 @@ fn report_of(
   nearby: [BallotBox],
 ) -> Report {
   claim result.booth == booth and result.revision == revision.map(shown => shown.view())
-  claim (result.status is :closed_with_gap)
-    == (revision is some(shown) and not all_add_up(shown) and shown.closed is not none)
-  claim (result.status is :awaiting_totals)
-    == (result.status is not :closed_with_gap
-      and not (revision is some(shown) and has_totals(shown, recounted)))
-  claim (result.status is :mismatch)
-    == (revision is some(shown)
-      and has_totals(shown, recounted)
-      and not all_add_up(shown)
-      and shown.closed is none)
-  claim (result.status is :disputed)
-    == (revision is some(shown)
-      and has_totals(shown, recounted)
-      and all_add_up(shown)
-      and has_dispute(shown, recounted))
-  claim (result.status is :awaiting_sorting)
-    == (revision is some(shown)
-      and has_totals(shown, recounted)
-      and all_add_up(shown)
-      and not has_dispute(shown, recounted)
-      and not all_sorted(shown))
-  claim (result.status is :accounted_for)
-    == (revision is some(shown)
-      and has_totals(shown, recounted)
-      and all_add_up(shown)
-      and not has_dispute(shown, recounted)
-      and all_sorted(shown)
-      and shown.confirmed is not none)
+  claim (result.status, result.next_step) == status.progress(revision, recounted)
 
-  // Officials are never sent home while there's an election that nobody has counted, or a
-  // total that its pile's last count contradicts.
-  claim if result.status is :accounted_for or result.next_step is some(:close) {
-    revision is some(shown) and all_counted(shown, recounted) and agrees_with(shown, recounted)
-  }
-
-  claim (result.next_step is not none) == (result.status is :mismatch)
-  claim if result.next_step is some(step) and revision is some(shown) {
-    step == step_for(shown, recounted)
+  claim every each: ElectionPile {
+    result.settled.has(each)
+      == (revision is some(shown) and any tally in shown.tallies {
+        tally.election == each.election and piles.is_settled(tally, each.pile, recounted)
+      })
   }
 
   claim every each: ElectionPile {
-    result.settled.has(each) == any box in boxes_in(booth, revision) {
-      box.tally.election == each.election and piles.is_settled(box.tally, each.pile, recounted)
-    }
-  }
-
-  claim every each: ElectionPile {
-    result.disputed.has(each) == any box in boxes_in(booth, revision) {
-      box.tally.election == each.election and piles.is_disputed(box.tally, each.pile, recounted)
-    }
+    result.disputed.has(each)
+      == (revision is some(shown) and any tally in shown.tallies {
+        tally.election == each.election and piles.is_disputed(tally, each.pile, recounted)
+      })
   }
 
   claim every suggestion in result.explanations {
@@ -149,10 +113,8 @@ fn report_of(
   }
 
   own = boxes_in(booth, revision)
-  tallies = own.map(box => box.tally)
+  tallies = revision?.tallies else []
   (settled, disputed) = (piles.settled(tallies, recounted), piles.disputed(tallies, recounted))
-  is_confirmed = revision is some(latest) and latest.confirmed is not none
-  is_closed = revision is some(latest) and latest.closed is not none
   found = explanations.remaining(explanations.explain(own, nearby), settled)
   advised = advice.remaining(own, found, settled)
   proof if found.size > 0 { advice.points_somewhere(found[0], own, nearby) }
@@ -170,20 +132,11 @@ fn report_of(
     }
   }
 
-  proof if revision is some(shown) {
-    lists_agree(shown, own, tallies, recounted, settled, disputed)
-  }
-
-  is_disputed = not disputed.is_empty()
-  has_blank = piles.has_blank(tallies, recounted)
-  current = status.of(tallies, is_confirmed, is_closed, has_blank, is_disputed)
-  is_sorted = tallies.all(tally => tally.is_sorted)
-  step = status.next_step(is_sorted, is_disputed, has_advice: not advised.is_empty(), is_confirmed)
-
+  (current, next_step) = status.progress(revision, recounted)
   Report {
     booth,
     status: current,
-    next_step: if current is :mismatch { step } else { none },
+    next_step,
     recount_first: advised.first(),
     recount_next: advised[min(1, advised.size)..],
     settled,
@@ -194,33 +147,6 @@ fn report_of(
     }),
     revision: revision.map(shown => shown.view()),
   }
-}
-
-// The status and next step of the booth's report, which don't depend on its neighbors.
-pub fn progress(booth: Booth, latest: Revision?, recounted: Recounted) -> (Status, NextStep?) {
-  claim every nearby: List<BallotBox> {
-    if report_of(booth, latest, recounted, nearby) returns shown {
-      result.0 == shown.status and result.1 == shown.next_step
-    }
-  }
-
-  report = report_of(booth, latest, recounted, nearby: [])
-  (report.status, report.next_step)
-}
-
-// Whether the next step of a booth whose latest revision this is would be `close`. That's the same
-// whatever its neighbors have entered, so a closure needn't read their totals.
-pub fn can_close(booth: Booth, latest: Revision, recounted: Recounted) -> Bool {
-  claim result
-    == (has_totals(latest, recounted)
-      and not all_add_up(latest)
-      and latest.closed is none
-      and latest.confirmed is not none
-      and all_sorted(latest)
-      and not has_dispute(latest, recounted)
-      and is_gap_settled(latest, recounted))
-
-  report_of(booth, latest, recounted, nearby: []).next_step is some(:close)
 }
 
 fn boxes_in(booth: Booth, revision: Revision?) -> List<BallotBox> {
@@ -241,87 +167,6 @@ fn boxes_in(booth: Booth, revision: Revision?) -> List<BallotBox> {
     revision: shown.number,
     tally,
   })
-}
-
-spec fn has_totals(shown: Revision, recounted: Recounted) -> Bool {
-  shown.tallies.size > 0 and every tally in shown.tallies { not piles.is_blank(tally, recounted) }
-}
-
-spec fn all_add_up(shown: Revision) -> Bool {
-  every tally in shown.tallies { adds_up(tally.totals) }
-}
-
-spec fn all_sorted(shown: Revision) -> Bool {
-  every tally in shown.tallies { tally.is_sorted }
-}
-
-// Each election has papers to show, or an official has checked that it got none.
-spec fn all_counted(shown: Revision, recounted: Recounted) -> Bool {
-  every tally in shown.tallies {
-    (any pile: Pile { tally.totals.count(pile) > 0 })
-      or piles.is_settled(tally, :received, recounted)
-  }
-}
-
-spec fn agrees_with(shown: Revision, recounted: Recounted) -> Bool {
-  every tally in shown.tallies {
-    every of, latest in recounted {
-      if of.election == tally.election { latest.count == tally.totals.count(of.pile) }
-    }
-  }
-}
-
-spec fn has_dispute(shown: Revision, recounted: Recounted) -> Bool {
-  any tally in shown.tallies {
-    any pile: Pile { piles.is_disputed(tally, pile, recounted) }
-  }
-}
-
-// Every pile in a balance that's off is settled.
-spec fn is_gap_settled(shown: Revision, recounted: Recounted) -> Bool {
-  every tally in shown.tallies {
-    every pile: Pile {
-      if advice.is_in_doubt(tally.totals, pile) { piles.is_settled(tally, pile, recounted) }
-    }
-  }
-}
-
-// The lists of piles say what the recounts do.
-proof fn lists_agree(
-  shown: Revision,
-  own: [BallotBox],
-  tallies: [Tally],
-  recounted: Recounted,
-  settled: [ElectionPile],
-  disputed: [ElectionPile],
-) {
-  require own.size == shown.tallies.size and tallies.size == own.size
-  require every at, box in own { box.tally == shown.tallies[at] and box.tally == tallies[at] }
-
-  require every each: ElectionPile {
-    settled.has(each) == any tally in tallies {
-      tally.election == each.election and piles.is_settled(tally, each.pile, recounted)
-    }
-  }
-
-  require every each: ElectionPile {
-    disputed.has(each) == any tally in tallies {
-      tally.election == each.election and piles.is_disputed(tally, each.pile, recounted)
-    }
-  }
-
-  claim disputed.is_empty() == not has_dispute(shown, recounted)
-  claim if disputed.is_empty() {
-    advice.has_doubt(own, settled) == not is_gap_settled(shown, recounted)
-  }
-}
-
-// This is said without the advice, so it also shows that no neighbor has a say in the next step.
-spec fn step_for(shown: Revision, recounted: Recounted) -> NextStep {
-  if not all_sorted(shown) { return :sort }
-  if has_dispute(shown, recounted) { return :resolve }
-  if not is_gap_settled(shown, recounted) { return :recount }
-  if shown.confirmed is none { :confirm } else { :close }
 }
 
 // The recount is of an election that doesn't balance in that revision.
