@@ -23,8 +23,8 @@ pub spec fn points_to(explanation: Explanation, recount: ElectionPile, own: [Bal
   }
 }
 
-spec fn is_explained(recount: ElectionPile, own: [BallotBox], found: [Explanation]) -> Bool {
-  any explanation in found { points_to(explanation, recount, own) }
+spec fn is_explained(recount: ElectionPile, own: [BallotBox], offered: [Explanation]) -> Bool {
+  any explanation in offered { points_to(explanation, recount, own) }
 }
 
 // The pile's total is part of a balance that's off.
@@ -75,9 +75,9 @@ pub proof fn points_somewhere(explanation: Explanation, own: [BallotBox], nearby
 
 // ## Ordering
 
-// The piles that an explanation points to come first, in the order of `found`. Then come the other
-// suspects of each election that doesn't balance, from the widest gap down.
-pub fn in_order(own: [BallotBox], found: [Explanation]) -> List<ElectionPile> {
+// The piles that an explanation points to come first, in the order of `offered`. Then come the
+// other suspects of each election that doesn't balance, from the widest gap down.
+pub fn in_order(own: [BallotBox], offered: [Explanation]) -> List<ElectionPile> {
   claim result.is_empty() == every box in own { adds_up(box.tally.totals) }
   claim every recount in result {
     any box in own {
@@ -87,22 +87,24 @@ pub fn in_order(own: [BallotBox], found: [Explanation]) -> List<ElectionPile> {
 
   // The first pile is one that the first explanation points to.
   claim every recount: ElectionPile {
-    if found.size > 0 and points_to(found[0], recount, own) { points_to(found[0], result[0], own) }
+    if offered.size > 0 and points_to(offered[0], recount, own) {
+      points_to(offered[0], result[0], own)
+    }
   }
 
   // Every pile that an explanation points to is listed, ahead of all that none does.
   claim every recount: ElectionPile {
-    if is_explained(recount, own, found) { result.has(recount) }
+    if is_explained(recount, own, offered) { result.has(recount) }
   }
 
   claim every later in 0..result.size {
     every earlier in 0..later {
-      if is_explained(result[later], own, found) { is_explained(result[earlier], own, found) }
+      if is_explained(result[later], own, offered) { is_explained(result[earlier], own, offered) }
     }
   }
 
   // With no explanation, the first pile is its election's likeliest miscount.
-  claim if found.size == 0 and result.size > 0 {
+  claim if offered.size == 0 and result.size > 0 {
     any box in own {
       is_of(result[0], box, result[0].pile, own) and is_likeliest(box.tally.totals, result[0].pile)
     }
@@ -110,7 +112,7 @@ pub fn in_order(own: [BallotBox], found: [Explanation]) -> List<ElectionPile> {
 
   // Nobody is sent to recount a pile that nothing casts doubt on.
   claim every recount in result {
-    is_explained(recount, own, found) or any box in own {
+    is_explained(recount, own, offered) or any box in own {
       box.tally.election == recount.election and is_in_doubt(box.tally.totals, recount.pile)
     }
   }
@@ -134,7 +136,7 @@ pub fn in_order(own: [BallotBox], found: [Explanation]) -> List<ElectionPile> {
   }
 
   var recounts = List<ElectionPile>()
-  add_new(edit recounts, explained_piles(own, found))
+  add_new(edit recounts, explained_piles(own, offered))
   add_new(edit recounts, suspected_piles(own))
   recounts
 }
@@ -142,15 +144,15 @@ pub fn in_order(own: [BallotBox], found: [Explanation]) -> List<ElectionPile> {
 // The piles of `in_order` that are still worth recounting.
 pub fn remaining(
   own: [BallotBox],
-  found: [Explanation],
+  offered: [Explanation],
   settled: [ElectionPile],
 ) -> List<ElectionPile> {
   // So what's claimed above of the order holds here too.
-  claim result == in_order(own, found).filter(each => not settled.has(each))
+  claim result == in_order(own, offered).filter(each => not settled.has(each))
 
   claim if has_doubt(own, settled) { result.size > 0 }
   claim every recount in result {
-    not settled.has(recount) and (is_explained(recount, own, found) or has_doubt(own, settled))
+    not settled.has(recount) and (is_explained(recount, own, offered) or has_doubt(own, settled))
   }
 
   claim every recount in result {
@@ -160,14 +162,14 @@ pub fn remaining(
   }
 
   claim every recount: ElectionPile {
-    if found.size > 0
-        and points_to(found[0], recount, own)
-        and every each in settled { not points_to(found[0], each, own) } {
-      result.size > 0 and points_to(found[0], result[0], own)
+    if offered.size > 0
+        and points_to(offered[0], recount, own)
+        and every each in settled { not points_to(offered[0], each, own) } {
+      result.size > 0 and points_to(offered[0], result[0], own)
     }
   }
 
-  in_order(own, found).filter(each => not settled.has(each))
+  in_order(own, offered).filter(each => not settled.has(each))
 }
 
 // Appends each of `more` that isn't listed yet.
@@ -183,13 +185,15 @@ fn add_new(edit recounts: List<ElectionPile>, more: [ElectionPile]) {
   for recount in more { recounts.push_unique(recount) }
 }
 
-fn explained_piles(own: [BallotBox], found: [Explanation]) -> List<ElectionPile> {
-  claim every recount: ElectionPile { result.has(recount) == is_explained(recount, own, found) }
+fn explained_piles(own: [BallotBox], offered: [Explanation]) -> List<ElectionPile> {
+  claim every recount: ElectionPile { result.has(recount) == is_explained(recount, own, offered) }
   claim every recount: ElectionPile {
-    if found.size > 0 and points_to(found[0], recount, own) { points_to(found[0], result[0], own) }
+    if offered.size > 0 and points_to(offered[0], recount, own) {
+      points_to(offered[0], result[0], own)
+    }
   }
 
-  found.flat_map(explanation => own_piles_behind(explanation, own))
+  offered.flat_map(explanation => own_piles_behind(explanation, own))
 }
 
 // Another booth's box is for its own officials to recount.

@@ -3,8 +3,8 @@ import ./papers { Tally, sorted, totals, unsorted }
 
 fn advice(own: [Tally], nearby: [Tally] = []) -> List<Text> {
   boxes = own.map(tally => at_booth(1, tally))
-  found = explanations.explain(boxes, nearby.map(tally => at_booth(2, tally)))
-  in_order(boxes, found).map(recount => "{recount.election} {recount.pile.name}")
+  offered = explanations.explain(boxes, nearby.map(tally => at_booth(2, tally)))
+  in_order(boxes, offered).map(recount => "{recount.election} {recount.pile.name}")
 }
 
 fn first_pile(entered: Totals) -> Text? { advice([sorted("senate", entered)]).first() }
@@ -41,9 +41,9 @@ test "an explanation's pile goes ahead of the usual one" {
 }
 
 test "the widest gap goes first, and a tie goes by the booth's order" {
-  found =
+  advised =
     advice([sorted("mayor", off_by(1)), sorted("senate", off_by(-5)), sorted("deputy", off_by(1))])
-  expect found.filter(pile => pile.ends_with("found"))
+  expect advised.filter(pile => pile.ends_with("found"))
     == ["senate found", "mayor found", "deputy found"]
 }
 

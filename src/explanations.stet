@@ -140,12 +140,12 @@ pub fn explain(own: [BallotBox], nearby: [BallotBox]) -> List<Explanation> {
 }
 
 // Leaves out the explanations that a recount of the booth's own piles has ruled out.
-pub fn remaining(found: [Explanation], settled: [ElectionPile]) -> List<Explanation> {
+pub fn remaining(fitting: [Explanation], settled: [ElectionPile]) -> List<Explanation> {
   claim every explanation: Explanation {
-    result.has(explanation) == (found.has(explanation) and not is_ruled_out(explanation, settled))
+    result.has(explanation) == (fitting.has(explanation) and not is_ruled_out(explanation, settled))
   }
 
-  found.filter(explanation => match explanation {
+  fitting.filter(explanation => match explanation {
     :wrong_box(_) => true
     :swapped_totals(slip) => slip.what_if.keeps(settled)
     :swapped_digits(slip) => slip.what_if.keeps(settled)

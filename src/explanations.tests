@@ -51,17 +51,17 @@ test "any exchange of true totals that shows is found" (voted: Half, unused: Hal
   truth = totals(voted + unused, voted, unused, voted)
   (a, b) = (each(Pile.all), each(Pile.all))
   written = truth.replacing(a, truth.count(b)).replacing(b, truth.count(a))
-  found = explain([at_booth(1, sorted("senate", written))], [])
+  offered = explain([at_booth(1, sorted("senate", written))], [])
   expect written.is_balanced()
-    != found.any(one => one is :swapped_totals(slip) and slip.what_if.would_be == truth)
+    != offered.any(one => one is :swapped_totals(slip) and slip.what_if.would_be == truth)
 }
 
 // Totals that balance, but for `gap` papers too many in the box.
 pub fn off_by(gap: Int) -> Totals { totals(750, 412, 338, 412 + gap) }
 
 fn strays(own: [Tally], nearby: [Tally] = []) -> List<Text> {
-  found = explain(own.map(tally => at_booth(1, tally)), nearby.map(tally => at_booth(2, tally)))
-  found.map(explanation => explanation.message())
+  offered = explain(own.map(tally => at_booth(1, tally)), nearby.map(tally => at_booth(2, tally)))
+  offered.map(explanation => explanation.message())
 }
 
 test "papers may be in another election's box, until that box has been sorted" {

@@ -262,15 +262,15 @@ fn ModelBooth.expect_report(self, report: Reply, nearby: [BallotBox]) {
     @expect_shown(report, "revision", @history.size)
   }
 
-  found = explanations.remaining(explanations.explain(own, nearby), settled)
-  expect report.int_at("explanations.size") == found.size
-  for i, explanation in found {
+  offered = explanations.remaining(explanations.explain(own, nearby), settled)
+  expect report.int_at("explanations.size") == offered.size
+  for i, explanation in offered {
     (shown, message) = (report.json_at("explanations.{i}"), json.quote(explanation.message()))
     expect shown.contains(message)
     expect shown.replace(`"message":` + message + ",", "") == json.encode(explanation)
   }
 
-  piles = advice.remaining(own, found, settled).map(each => json.encode(each))
+  piles = advice.remaining(own, offered, settled).map(each => json.encode(each))
   expect report.json_at("recount_first") == (piles.first() else "null")
   expect report.json_at("recount_next") == "[{piles[min(1, piles.size)..].join(",")}]"
 }
