@@ -15,7 +15,11 @@ import ./revisions { Signature }
 import ./sites { Paging }
 
 pub fn add_routes(edit router: http.Router<Login>) {
-  router.change_then("POST /booths/:booth_id/revisions/:number/recounts", record, show_saved)
+  router.change_then(
+    "POST /booths/:booth_id/revisions/:number/recounts",
+    record,
+    show_saved_recount,
+  )
   router.query("GET /booths/:booth_id/recounts", list_recounts)
 }
 
@@ -94,33 +98,35 @@ const max_recounts_each = 1_000
 data NewRecount is Json { election: Election, pile: Pile, count: Count }
 
 // The number of the recount that a change is to reply with.
-type Saved = http.Noted<db.NoNote, Int>
+type SavedRecount = http.Noted<db.NoNote, Int>
 
-fn record(official: Official, edit tx: Tx, number: Int, new: NewRecount) -> Saved {
+// `number` is the path's, and names the revision.
+fn record(official: Official, edit tx: Tx, number: Int, new: NewRecount) -> SavedRecount {
   booth_id = official.booth_id
   if not booths.find(edit tx, booth_id).elections.has(new.election) {
     fail error.bad_request("that isn't one of the booth's elections", code: "election")
   }
 
-  revision = error.found(revisions.find(edit tx, booth_id, number))
-  if number != revisions.latest_number(edit tx, booth_id) { fail revisions.not_latest() }
-  if revision.closed is not none { fail revisions.already_closed() }
+  revision = revisions.find_to_recount(official, edit tx, number)
   recorded = row.required(tx.one<Int>("select count(*) from {official.recounts()}"))
   if recorded >= max_recounts_each {
     fail error.conflict("you've recorded too many recounts", code: "too_many_recounts")
   }
 
-  next = row.required(tx.one<Int>("""
+  recount_number = row.required(tx.one<Int>("""
     select coalesce(max(number), 0) + 1 from {access.recounts()} where booth_id = {booth_id}
     """))
   tx.execute("""
     insert into {official.recounts()} (booth_id, number, revision, election, pile, count, counted_by)
-    values ({booth_id}, {next}, {number}, {new.election}, {new.pile}, {new.count}, {official.id})
+    values ({booth_id}, {recount_number}, {revision.number}, {new.election}, {new.pile}, {new.count},
+      {official.id})
     """)
-  http.Noted { note: (), reply: next }
+  http.Noted { note: (), reply: recount_number }
 }
 
-fn show_saved(official: Official, edit tx: Tx, number: Int) -> Created<Recount>? {
+fn show_saved_recount(official: Official, edit tx: Tx, recount_number: Int) -> Created<Recount>? {
   saved = at_booth(official.booth_id)
-  Created(row.required(tx.one<Recount>("select * from {saved} saved where number = {number}")))
+  Created(
+    row.required(tx.one<Recount>("select * from {saved} saved where number = {recount_number}"))
+  )
 }

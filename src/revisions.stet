@@ -14,8 +14,12 @@ import ./papers { Tally }
 import ./sites { Paging }
 
 pub fn add_routes(edit router: http.Router<Login>) {
-  router.change_then("POST /booths/:booth_id/revisions", enter, show_saved)
-  router.change_then("POST /booths/:booth_id/revisions/:number/confirmation", confirm, show_saved)
+  router.change_then("POST /booths/:booth_id/revisions", enter, show_saved_revision)
+  router.change_then(
+    "POST /booths/:booth_id/revisions/:number/confirmation",
+    confirm,
+    show_saved_revision,
+  )
   router.query("GET /booths/:booth_id/revisions", list_revisions)
   router.query("GET /booths/:booth_id/revisions/:number", show_revision)
 }
@@ -187,23 +191,22 @@ const max_revisions_each = 1_000
 data NewRevision is Json { replaces: Int, tallies: List<Tally> }
 
 // The number of the revision that a change is to reply with.
-pub type Saved = http.Noted<db.NoNote, Int>
+pub type SavedRevision = http.Noted<db.NoNote, Int>
 
-fn enter(official: Official, edit tx: Tx, new: NewRevision) -> Saved {
+fn enter(official: Official, edit tx: Tx, new: NewRevision) -> SavedRevision {
   booth_id = official.booth_id
   booth = booths.find(edit tx, booth_id)
   if new.tallies.map(tally => tally.election).sorted() != booth.elections.sorted() {
     fail error.bad_request("send one tally for each of the booth's elections", code: "elections")
   }
 
-  latest = latest_number(edit tx, booth_id)
-  if new.replaces != latest { fail not_latest() }
+  require_latest(official, edit tx, new.replaces)
   entered = row.required(tx.one<Int>("select count(*) from {official.revisions()}"))
   if entered >= max_revisions_each {
     fail error.conflict("you've entered too many revisions", code: "too_many_revisions")
   }
 
-  number = latest + 1
+  number = new.replaces + 1
   tx.execute("""
     insert into {official.revisions()} (booth_id, number, entered_by)
     values ({booth_id}, {number}, {official.id})
@@ -213,45 +216,80 @@ fn enter(official: Official, edit tx: Tx, new: NewRevision) -> Saved {
   http.Noted { note: (), reply: number }
 }
 
-data NoFields is Json {}
-
-// Whoever sent totals here would think that they had signed those, and not the ones entered.
-pub fn require_empty(body: http.Body, what: Literal) {
-  if body.bytes.is_empty() { return }
-  _ = json.decode_strict<NoFields>(body.bytes) catch _ {
-    fail error.bad_request("a {what}'s body has to be empty, or \{\}", code: "not_empty")
-  }
-}
-
 // Totals that don't balance can be confirmed too, since they may be the truth.
-fn confirm(official: Official, edit tx: Tx, number: Int, body: http.Body) -> Saved {
-  require_empty(body, "confirmation")
-  booth_id = official.booth_id
-  revision = error.found(find(edit tx, booth_id, number))
-  if revision.entered.official_id == official.id {
-    fail error.forbidden("a second official has to confirm what you entered", code: "own_revision")
-  }
-
-  if number != latest_number(edit tx, booth_id) { fail not_latest() }
+fn confirm(official: Official, edit tx: Tx, number: Int, body: http.Body) -> SavedRevision {
+  revision = find_to_sign(official, edit tx, number, body, :confirmation)
   if revision.confirmed is not none {
     fail error.conflict("that revision is already confirmed", code: "already_confirmed")
   }
 
   tx.execute("""
     insert into {official.confirmations()} (booth_id, revision, confirmed_by)
-    values ({booth_id}, {number}, {official.id})
+    values ({official.booth_id}, {number}, {official.id})
     """)
   http.Noted { note: (), reply: number }
 }
 
-pub fn not_latest() -> error.Error {
-  error.conflict("that isn't the booth's latest revision", code: "not_latest")
-}
-
-pub fn already_closed() -> error.Error {
-  error.conflict("that revision is already closed", code: "already_closed")
-}
-
-pub fn show_saved(official: Official, edit tx: Tx, number: Int) -> Created<RevisionView>? {
+pub fn show_saved_revision(official: Official, edit tx: Tx, number: Int) -> Created<RevisionView>? {
   Created(row.required(find(edit tx, official.booth_id, number)).view())
+}
+
+// ## What a write to a revision checks
+// Clients can tell which refusal comes first, so keep these in their order.
+
+// What a second official can add to a revision.
+pub table Signing | noun: Literal  | verb: Literal {
+  confirmation    | "confirmation" | "confirm"
+  closure         | "closure"      | "close"
+}
+
+// Returns the revision with this number, if it's the booth's latest and someone else entered it.
+pub fn find_to_sign(
+  official: Official,
+  edit tx: Tx,
+  number: Int,
+  body: http.Body,
+  signing: Signing,
+) -> Revision {
+  require_empty(body, signing)
+  revision = error.found(find(edit tx, official.booth_id, number))
+  if revision.entered.official_id == official.id {
+    fail error.forbidden(
+      "a second official has to {signing.verb} what you entered",
+      code: "own_revision",
+    )
+  }
+
+  require_latest(official, edit tx, number)
+  revision
+}
+
+// Returns the revision with this number, if it's the booth's latest and isn't closed.
+pub fn find_to_recount(official: Official, edit tx: Tx, number: Int) -> Revision {
+  revision = error.found(find(edit tx, official.booth_id, number))
+  require_latest(official, edit tx, number)
+  require_open(revision)
+  revision
+}
+
+data NoFields is Json {}
+
+// Whoever sent totals here would think that they had signed those, and not the ones entered.
+fn require_empty(body: http.Body, signing: Signing) {
+  if body.bytes.is_empty() { return }
+  _ = json.decode_strict<NoFields>(body.bytes) catch _ {
+    fail error.bad_request("a {signing.noun}'s body has to be empty, or \{\}", code: "not_empty")
+  }
+}
+
+fn require_latest(official: Official, edit tx: Tx, number: Int) {
+  if number != latest_number(edit tx, official.booth_id) {
+    fail error.conflict("that isn't the booth's latest revision", code: "not_latest")
+  }
+}
+
+pub fn require_open(revision: Revision) {
+  if revision.closed is not none {
+    fail error.conflict("that revision is already closed", code: "already_closed")
+  }
 }
