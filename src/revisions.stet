@@ -30,6 +30,7 @@ pub data Signature is Json, Row { official_id: Int, name: Text, at: Moment }
 
 // Its tallies are in the booth's order of elections.
 pub data Revision {
+  booth_id: Int,
   number: Int,
   entered: Signature,
   confirmed: Signature?,
@@ -55,9 +56,22 @@ fn entries() -> sql.Rows<Signed> {
 // A condition on `booth_id` and `revision`.
 type Which {}
 
-// Returns the revisions that these entries made, with their tallies in the booth's order. `which`
-// has to pick out those revisions' rows.
-fn load(edit tx: Tx, wanted: [Signed], which: sql.Fragment<Which>) -> List<Revision> {
+// Picks out the rows of the revisions that these entries made.
+fn rows_of(wanted: [Signed]) -> sql.Fragment<Which> {
+  (ids, numbers) = (wanted.map(entry => entry.booth_id), wanted.map(entry => entry.number))
+
+  // The last line would do for one booth too, but Postgres takes longer over it.
+  if ids.first() is some(id) and ids.all(each => each == id) {
+    return "booth_id = {id} and revision = any({numbers})"
+  }
+
+  "(booth_id, revision) in (select * from unnest({ids}::bigint[], {numbers}::bigint[]))"
+}
+
+// Returns the revisions that these entries made.
+fn load(edit tx: Tx, wanted: [Signed]) -> List<Revision> {
+  if wanted.is_empty() { return [] }
+  which = rows_of(wanted)
   rows = tx.all<TallyRow>("""
     select tally.* from {access.tallies()} join {access.booths()} on booth.id = booth_id
     where {which}
@@ -76,42 +90,35 @@ fn load(edit tx: Tx, wanted: [Signed], which: sql.Fragment<Which>) -> List<Revis
 
   wanted.map(entry => {
     (booth_id, number) = (entry.booth_id, entry.number)
-    own = rows.filter(row => row.booth_id == booth_id and row.revision == number)
     Revision {
+      booth_id,
       number,
       entered: entry.by,
       confirmed: confirmations.first_where(signed => signed.is_of(booth_id, number))?.by,
       closed: closures.first_where(signed => signed.is_of(booth_id, number))?.by,
-      tallies: own.map(row => row.tally),
+      tallies: rows.filter_map(row => {
+        if row.booth_id == booth_id and row.revision == number { row.tally } else { none }
+      }),
     }
   })
 }
 
-fn load_at_booth(edit tx: Tx, booth_id: Int, wanted: [Signed]) -> List<Revision> {
-  numbers = wanted.map(entry => entry.number)
-  load(edit tx, wanted, "booth_id = {booth_id} and revision = any({numbers})")
-}
-
 pub fn find(edit tx: Tx, booth_id: Int, number: Int) -> Revision? {
-  found = tx.all<Signed>("""
+  wanted = tx.all<Signed>("""
     select * from {entries()} entry where booth_id = {booth_id} and number = {number}
     """)
-  load_at_booth(edit tx, booth_id, found).first()
+  load(edit tx, wanted).first()
 }
 
 // Returns the latest revision of each of these booths that has one, by the booth's id.
 pub fn latest_of_each(edit tx: Tx, booth_ids: [Int]) -> Map<Int, Revision> {
-  found = tx.all<Signed>("""
-    select entry.* from unnest({booth_ids}::bigint[]) as wanted (id), lateral (
-      select * from {entries()} entry where booth_id = wanted.id order by number desc limit 1) entry
-    """)
-  (ids, numbers) = (found.map(entry => entry.booth_id), found.map(entry => entry.number))
-  loaded = load(edit tx, found, """
-    (booth_id, revision) in (select * from unnest({ids}::bigint[], {numbers}::bigint[]))
+  wanted = tx.all<Signed>("""
+    select entry.* from unnest({booth_ids}::bigint[]) as listed (id), lateral (
+      select * from {entries()} entry where booth_id = listed.id order by number desc limit 1) entry
     """)
 
   var latest = Map<Int, Revision>()
-  for at, revision in take loaded { latest[ids[at]] = revision }
+  for revision in load(edit tx, wanted) { latest[revision.booth_id] = revision }
   latest
 }
 
@@ -172,7 +179,7 @@ fn list_revisions(
 ) -> Page<RevisionView> {
   _ = booths.find(edit tx, booth_id)
   page = tx.page<Signed>(entries().where("booth_id = {booth_id}"), "number", paging.page())
-  listed = load_at_booth(edit tx, booth_id, page.items)
+  listed = load(edit tx, page.items)
   Page { items: listed.map(revision => revision.view()), next: page.next }
 }
 
