@@ -214,9 +214,15 @@ pub Migrations is db.Schema {
         """,
     ),
 
-    // Each pile's standing recount equals its total, and only a pile whose balances hold may have
-    // none. This checks `recounts.latest` and `status.can_close`, so it shares nothing with
-    // them.
+    // The next three steps together say what a closure needs of the recounts:
+    // - `closed_once_settled`: every pile in a balance that's off is settled.
+    // - `closed_once_counted`: no election is blank.
+    // - `closed_once_undisputed`: no pile is disputed.
+    // They check `recounts.latest` and `status.can_close`, so they share nothing with those.
+
+    // A pile in a balance that's off needs a recount that stands and equals its total. This also
+    // refuses any other pile whose standing recount differs. It doesn't see a recount that has
+    // ended, which can still dispute its pile, so that's left to `closed_once_undisputed`.
     db_rules.on_insert(
       "closed_once_settled",
       "closure",

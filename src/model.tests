@@ -157,19 +157,24 @@ fn ModelBooth.close(edit self, who: Who, number: Int) {
   if expected == 201 { @history[number - 1].closed_by = who }
 }
 
-// The piles whose latest recount agrees with the total and stands, or else those whose differs.
-fn ModelBooth.recounted(self, agrees: Bool) -> List<ElectionPile> {
-  var found = List<ElectionPile>()
-  for box in @boxes() {
-    for pile in Pile.all {
-      of = ElectionPile { election: box.tally.election, pile }
-      latest = @recounts.last_where(counted => counted.of == of) else continue
-      is_equal = latest.count == box.tally.totals.count(pile)
-      if (agrees and is_equal and latest.stands) or (not agrees and not is_equal) { found.push(of) }
-    }
-  }
+// Each pile that has been recounted, with its latest recount and its total.
+fn ModelBooth.latest_recounts(self) -> List<(Counted, Count)> {
+  @boxes().flat_map(box => Pile.all.filter_map(pile => {
+    of = ElectionPile { election: box.tally.election, pile }
+    (try @recounts.last_where(counted => counted.of == of), box.tally.totals.count(pile))
+  }))
+}
 
-  found
+fn ModelBooth.settled(self) -> List<ElectionPile> {
+  @latest_recounts()
+    .filter(((latest, total)) => latest.stands and latest.count == total)
+    .map(((latest, _)) => latest.of)
+}
+
+fn ModelBooth.disputed(self) -> List<ElectionPile> {
+  @latest_recounts()
+    .filter(((latest, total)) => latest.count != total)
+    .map(((latest, _)) => latest.of)
 }
 
 // This and `next_step` are from README.md's words, and don't ask the code.
@@ -177,7 +182,7 @@ fn ModelBooth.status(self) -> Text {
   latest = @history.last() else return "awaiting_totals"
   if latest.closed_by is not none { return "closed_with_gap" }
   for Tally { election, totals: t, .. } in latest.tallies {
-    is_checked = @recounted(agrees: true).has(ElectionPile { election, pile: :received })
+    is_checked = @settled().has(ElectionPile { election, pile: :received })
     if t == totals(0, 0, 0, 0) and not is_checked { return "awaiting_totals" }
   }
 
@@ -185,7 +190,7 @@ fn ModelBooth.status(self) -> Text {
     if t.received != t.handed_out + t.canceled or t.handed_out != t.found { return "mismatch" }
   }
 
-  if not @recounted(agrees: false).is_empty() { return "disputed" }
+  if not @disputed().is_empty() { return "disputed" }
   if latest.tallies.any(tally => not tally.is_sorted) { return "awaiting_sorting" }
   if latest.confirmed_by is none { "awaiting_confirmation" } else { "accounted_for" }
 }
@@ -202,8 +207,8 @@ fn ModelBooth.next_step(self) -> Text? {
   }
 
   if latest.tallies.any(tally => not tally.is_sorted) { return "sort" }
-  if not @recounted(agrees: false).is_empty() { return "resolve" }
-  if in_doubt.any(pile => not @recounted(agrees: true).has(pile)) { return "recount" }
+  if not @disputed().is_empty() { return "resolve" }
+  if in_doubt.any(pile => not @settled().has(pile)) { return "recount" }
   if latest.confirmed_by is none { "confirm" } else { "close" }
 }
 
@@ -250,7 +255,7 @@ fn ModelBooth.expect_no_recount_overruled(self, report: Reply) {
 fn ModelBooth.expect_report(self, report: Reply, nearby: [BallotBox]) {
   @expect_no_recount_overruled(report)
   own = @boxes()
-  (settled, disputed) = (@recounted(agrees: true), @recounted(agrees: false))
+  (settled, disputed) = (@settled(), @disputed())
   expect report.json_at("settled") == json.encode(settled)
   expect report.json_at("disputed") == json.encode(disputed)
   expect report.text_at("status") == @status()
@@ -294,7 +299,7 @@ fn ModelBooth.expect_recounts(self, reader: TestClient) {
   }
 }
 
-// The papers that are missing and extra. This is from the ticket's words, and doesn't ask the code.
+// The papers that are missing and extra. This is from README.md's words, and doesn't ask the code.
 fn ModelBooth.gaps(self) -> (Int, Int) {
   var missing = 0, extra = 0
   for box in @boxes() {

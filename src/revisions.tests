@@ -182,7 +182,7 @@ test "a confirmation stays with its revision, and doesn't pass to the next" {
   })
 }
 
-test "two confirmations and a recount at once confirm the old totals once at most" {
+test "two confirmations and a revision at once confirm the old totals once at most" {
   with_server(() => {
     StaffedBooth { id, ana, beto, .. } = new_basica()
     officials = [ana, beto, add_official("Caro", id)]
