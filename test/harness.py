@@ -1,12 +1,14 @@
-"""Starts the built server and calls it, for the scripts beside this file."""
+"""What the scripts beside this file share: the built server, calls to it, and README.md's commands."""
 import json
 import os
+import re
 import secrets
 import subprocess
 import time
 import urllib.error
 import urllib.request
 from contextlib import contextmanager
+from pathlib import Path
 
 ADMIN = secrets.token_hex(16)
 
@@ -53,3 +55,10 @@ def call(token, path, body=None, status=None):
     text = reply.read()
     assert reply.status == (status or (200 if body is None else 201)), (path, reply.status, text)
     return json.loads(text)
+
+
+def readme_blocks(heading, language):
+    """Returns the code blocks of that language, in README.md's section with this heading."""
+    readme = (Path(__file__).parent.parent / "README.md").read_text(encoding="utf-8")
+    section = readme.split(f"## {heading}\n")[1].split("\n## ")[0]
+    return re.findall(f"```{language}\n(.*?)```", section, re.DOTALL)

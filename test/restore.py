@@ -1,14 +1,10 @@
 #!/usr/bin/env python3
 """Backs up the built server's database, and restores it, by the commands in README.md."""
-import re
 import subprocess
-from pathlib import Path
 
-from harness import ADMIN, call, running_server, send
+from harness import ADMIN, call, readme_blocks, running_server, send
 
-README = (Path(__file__).parent.parent / "README.md").read_text(encoding="utf-8")
-STEPS = README.split("## Backing up and restoring")[1].split("\n## ")[0]
-BACK_UP, RESTORE = re.findall(r"```sh\n(.*?)```", STEPS, re.DOTALL)
+BACK_UP, RESTORE = readme_blocks("Backing up and restoring", "sh")
 issued = []
 
 
